@@ -1,0 +1,3 @@
+// Checks whether dangerous goods may share a unit, which is one container or pallet.
+
+pub module
