@@ -1,0 +1,51 @@
+// The items of a load, and the units that they're assigned to.
+
+// One item of dangerous goods, with the names of its hazard classes.
+pub data Item { name: Text, primary: Text, subsidiary: List<Text> = [] }
+
+// Returns each of the item's classes once, with the primary one first.
+pub fn Item.hazards(self) -> List<Text> {
+  claim every class: Text {
+    result.has(class) == (class == @primary or @subsidiary.has(class))
+  }
+
+  var classes: List<Text> = [@primary]
+  for class in @subsidiary { classes.push_unique(class) }
+  classes
+}
+
+// The failure for a name that's given to two items, since a refusal couldn't say which it meant.
+pub data DuplicateItem { name: Text }
+
+DuplicateItem is Shown {
+  fn text(self) -> Text { "there's already an item called \"{@name}\"" }
+}
+
+// Units are in the order that they were first named, and items in the order that they were added.
+pub type Load { pub readonly units: Map<Text, List<Item>>, item_names: Set<Text> }
+
+// Returns a load with no units.
+pub fn Load.new() -> Load {
+  claim result.units.is_empty()
+
+  Load { units: Map(), item_names: Set() }
+}
+
+// Assigns an item to the unit with that name, which is created if it's new.
+pub fn Load.add(edit self, unit: Str, take item: Item) fails DuplicateItem {
+  claim fails == (old @item_names).has((old item).name)
+  claim if fails { identical(self, old self) }
+
+  // The item joins its own unit, and no item that was added earlier is lost or moved.
+  claim if succeeds {
+    @units.get(unit) is some(items) and items == ((old @units).get(unit) else []) + [old item]
+  }
+
+  claim every other: Text {
+    other == unit or @units.get(other) == (old @units).get(other)
+  }
+
+  if @item_names.has(item.name) { fail DuplicateItem { name: item.name } }
+  _ = @item_names.add(item.name)
+  @units.get_or_insert(unit, []).push(item)
+}
