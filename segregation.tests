@@ -1,0 +1,107 @@
+fn sample_table() -> Table {
+  var rules = Table.new()
+  rules.add("flammable", "toxic", :allowed)
+  rules.add("flammable", "flammable", :allowed)
+  rules.add("flammable", "oxidizer", :forbidden)
+  rules.add("toxic", "oxidizer", :allowed)
+  rules
+}
+
+// The first of the classes is the primary one.
+fn item_of(name: Str, classes: [Str]) -> Item {
+  Item { name, primary: classes[0], subsidiary: classes[1..].map(class => "{class}") }
+}
+
+fn summary(refusal: Refusal) -> Text {
+  (a, b) = (refusal.first, refusal.second)
+  "{a.item}/{a.class} {b.item}/{b.class} {refusal.reason.name}"
+}
+
+// Checks a unit of two items, called x and y.
+fn clashes(x: [Str], y: [Str]) -> List<Text> {
+  check_unit(sample_table(), [item_of("x", x), item_of("y", y)]).map(summary)
+}
+
+test "an allowed pair passes, in either order" {
+  expect clashes(["flammable"], ["toxic"]).is_empty()
+  expect clashes(["toxic"], ["flammable"]).is_empty()
+}
+
+test "a refusal says whether the pair is forbidden or unlisted" {
+  expect clashes(["oxidizer"], ["flammable"]) == ["x/oxidizer y/flammable forbidden"]
+  expect clashes(["toxic"], ["acid"]) == ["x/toxic y/acid unlisted"]
+}
+
+test "a class may only travel with itself if the table says so" {
+  expect clashes(["toxic"], ["toxic"]) == ["x/toxic y/toxic unlisted"]
+  expect clashes(["flammable"], ["flammable"]).is_empty()
+}
+
+test "subsidiary hazards count on both sides" {
+  expect clashes(["flammable", "toxic"], ["flammable", "oxidizer"])
+    == ["x/flammable y/oxidizer forbidden"]
+  expect clashes(["toxic", "oxidizer"], ["flammable"]) == ["x/oxidizer y/flammable forbidden"]
+  expect clashes(["flammable", "toxic"], ["flammable", "toxic"]) == ["x/toxic y/toxic unlisted"]
+}
+
+test "an item isn't checked against itself" {
+  expect check_unit(sample_table(), [item_of("x", ["flammable", "oxidizer", "new"])]).is_empty()
+  expect check_unit(sample_table(), []).is_empty()
+}
+
+// The generated loads use few classes and units, so that they often meet.
+type Class = a | b | c | d
+type UnitName = north | south | east
+data Row { first: Class, second: Class, is_allowed: Bool }
+data Placed { unit: UnitName, primary: Class, subsidiary: List<Class> }
+
+// The spec's words, on the generated rows themselves. The first row for a pair decides it.
+fn model(rows: [Row], placed: [Placed], unit: UnitName) -> List<Text> {
+  var found = List<Text>()
+  for i, x in placed {
+    for j, y in placed {
+      if i >= j or x.unit != unit or y.unit != unit { continue }
+      for p in Class.all.filter(class => class == x.primary or x.subsidiary.has(class)) {
+        for q in Class.all.filter(class => class == y.primary or y.subsidiary.has(class)) {
+          listed = rows.filter(
+            row => (row.first, row.second) == (p, q) or (row.first, row.second) == (q, p)
+          )
+          pair = "{i}/{p.name} {j}/{q.name}"
+          if listed.is_empty() {
+            found.push("{pair} unlisted")
+          } else if not listed[0].is_allowed {
+            found.push("{pair} forbidden")
+          }
+        }
+      }
+    }
+  }
+
+  found.sorted()
+}
+
+test "each unit has exactly the model's refusals" (rows: List<Row>, placed: List<Placed>) {
+  var rules = Table.new(), load = Load.new(), units = List<UnitName>()
+  for row in rows {
+    // A contradiction leaves the earlier ruling in place.
+    rules.add(
+      row.first.name,
+      row.second.name,
+      if row.is_allowed { :allowed } else { :forbidden },
+    ) catch _ {}
+  }
+
+  for i, x in placed {
+    load.add(x.unit.name, item_of("{i}", [x.primary.name] + x.subsidiary.map(class => class.name)))
+    units.push_unique(x.unit)
+  }
+
+  verdicts = check(rules, load)
+  expect verdicts.size == units.size
+  for i, unit in units {
+    expected = model(rows, placed, unit)
+    expect verdicts[i].unit == unit.name
+    expect verdicts[i].refusals.map(summary).sorted() == expected
+    expect verdicts[i].passes() == expected.is_empty()
+  }
+}
