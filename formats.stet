@@ -1,0 +1,77 @@
+// Reads tables and loads from CSV.
+
+pub module
+
+import csv
+import unicode
+import ./segregation { Ruling, Table }
+
+// The failure for a text that can't be read in full. Lines are counted from 1.
+pub data InvalidInput { line: Int, problem: Text }
+
+InvalidInput is Shown {
+  fn text(self) -> Text { "line {@line}: {@problem}" }
+}
+
+// A row that has one cell for each column, with no spaces around it.
+data Row { line: Int, cells: List<Text> }
+
+// Reads CSV with the columns first, second and ruling. A ruling is allowed or forbidden.
+pub fn read_table(text: Str) -> Table fails InvalidInput {
+  var rules = Table.new()
+  for row in read_rows(text, ["first", "second", "ruling"]) {
+    [first, second, word] = row.cells else panic("a row has a cell for each column")
+    row.check_class("the first class", first)
+    row.check_class("the second class", second)
+    ruling = Ruling.from_name(word.lower_ascii())
+      else fail row.invalid("the ruling has to be allowed or forbidden")
+    rules.add(first, second, ruling) catch e { fail row.invalid("{e}") }
+  }
+
+  rules
+}
+
+// Returns the rows below the header, apart from blank ones. The header has to have just these
+// columns, since one that we ignored might hold a hazard.
+fn read_rows(text: Str, columns: [Str]) -> List<Row> fails InvalidInput {
+  var reader = csv.reader(text, ','), rows = List<Row>()
+  while reader.next() catch e {
+    fail InvalidInput { line: e.line, problem: "{e.kind.message()}" }
+  } {
+    row = Row { line: reader.line, cells: reader.row.map(cell => "{unicode.trim(cell)}") }
+    if row.cells.any(cell => not cell.is_empty()) { rows.push(row) }
+  }
+
+  wrong_header = "expected the header {columns.join(",")}"
+  if rows.is_empty() { fail InvalidInput { line: 1, problem: wrong_header } }
+  header = rows.remove(0)
+  if header.cells.map(cell => cell.lower_ascii()) != columns.map(column => "{column}") {
+    fail header.invalid(wrong_header)
+  }
+
+  if rows.first_where(row => row.cells.size != columns.size) is some(row) {
+    fail row.invalid("expected {columns.size} cells, but found {row.cells.size}")
+  }
+
+  rows
+}
+
+fn Row.invalid(self, problem: Str) -> InvalidInput { InvalidInput { line: @line, problem } }
+
+fn Row.check_name(self, what: Str, name: Str) fails InvalidInput {
+  if name.is_empty() { fail @invalid("{what} is blank") }
+
+  // A line break may mean that stray quotes have swallowed other rows.
+  if name.char_list().any(c => c.is_unsafe_to_print()) {
+    fail @invalid("{what} has a line break or another control character")
+  }
+}
+
+fn Row.check_class(self, what: Str, class: Str) fails InvalidInput {
+  @check_name(what, class)
+
+  // A list of subsidiary classes would read such a name as two others.
+  if class.has(';') {
+    fail @invalid("{what} has a semicolon, but has to be a single class")
+  }
+}
