@@ -4,7 +4,7 @@ pub module
 
 import csv
 import unicode
-import ./segregation { Ruling, Table }
+import ./segregation { Item, Load, Ruling, Table }
 
 // The failure for a text that can't be read in full. Lines are counted from 1.
 pub data InvalidInput { line: Int, problem: Text }
@@ -29,6 +29,27 @@ pub fn read_table(text: Str) -> Table fails InvalidInput {
   }
 
   rules
+}
+
+// Reads CSV with the columns unit, item, primary and subsidiary. The last is empty, or has classes
+// with semicolons between them.
+pub fn read_load(text: Str) -> Load fails InvalidInput {
+  var load = Load.new()
+  for row in read_rows(text, ["unit", "item", "primary", "subsidiary"]) {
+    [unit, name, primary, others] = row.cells else panic("a row has a cell for each column")
+    row.check_name("the unit", unit)
+    row.check_name("the item", name)
+    row.check_class("the primary class", primary)
+    subsidiary = split_classes(others)
+    for class in subsidiary { row.check_class("a subsidiary class", class) }
+    load.add(unit, Item { name, primary, subsidiary }) catch e { fail row.invalid("{e}") }
+  }
+
+  load
+}
+
+fn split_classes(cell: Str) -> List<Text> {
+  if cell.is_empty() { [] } else { cell.split(';').map(class => "{unicode.trim(class)}") }
 }
 
 // Returns the rows below the header, apart from blank ones. The header has to have just these
