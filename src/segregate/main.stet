@@ -1,0 +1,58 @@
+// segregate TABLE LOAD
+//
+// Prints a verdict for each unit of a load.
+import cli
+import formats
+import io
+import segregation { Hazard, Verdict }
+import system
+
+const exit_refused: u8 = 1
+const exit_bad_input: u8 = 2
+const exit_output_lost: u8 = 3
+
+// Checks whether dangerous goods may share their units. Exits with 0 if every unit passes, 1 if any
+// is refused, 2 for bad input and 3 if the output was lost.
+data Options {
+  table_file: cli.File,  // CSV with the header first,second,ruling
+  load_file: cli.File,   // CSV with the header unit,item,primary,subsidiary
+}
+
+Options is cli.Cli { table_file as "TABLE", load_file as "LOAD" }
+
+data BadInput { message: Text }
+
+fn main() -> u8 {
+  options = cli.read<Options>("segregate") catch e { return cli.report(e) }
+  rules = read_file(options.table_file.path(), formats.read_table) catch e { return e.report() }
+  load = read_file(options.load_file.path(), formats.read_load) catch e { return e.report() }
+  verdicts = segregation.check(rules, load)
+  print_report(verdicts) catch e { return io.report(exit_output_lost, "segregate: {e}") }
+
+  if verdicts.all(verdict => verdict.passes()) { 0 } else { exit_refused }
+}
+
+fn read_file<T: Owned>(path: Path, parse: fn(Str) -> T fails formats.InvalidInput) -> T {
+  text = io.read_text(path) catch e { fail BadInput { message: "{e.unquoted()}" } }
+  parse(text) catch e { fail BadInput { message: "{path}: {e}" } }
+}
+
+fn BadInput.report(self) -> u8 {
+  io.report(exit_bad_input, "segregate: {system.unquoted_line(@message)}")
+}
+
+fn print_report(verdicts: [Verdict]) {
+  io.with_stdout(add => {
+    for verdict in verdicts {
+      add("{verdict.unit}: {if verdict.passes() { "ok" } else { "REFUSED" }}\n")
+      for refusal in verdict.refusals {
+        add("  {refusal.reason.name}: {describe(refusal.first)} with {describe(refusal.second)}\n")
+      }
+    }
+
+    refused = verdicts.count(verdict => not verdict.passes())
+    add("{verdicts.size.with_noun("unit", "units")} checked, {refused} refused\n")
+  })
+}
+
+fn describe(hazard: Hazard) -> Text { "{hazard.item} ({hazard.class})" }
