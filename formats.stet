@@ -5,6 +5,7 @@ pub module
 import csv
 import unicode
 import ./segregation { Item, Load, Ruling, Table }
+import ./src/spellings { Spellings }
 
 // The failure for a text that can't be read in full. Lines are counted from 1.
 pub data InvalidInput { line: Int, problem: Text }
@@ -18,11 +19,13 @@ data Row { line: Int, cells: List<Text> }
 
 // Reads CSV with the columns first, second and ruling. A ruling is allowed or forbidden.
 pub fn read_table(text: Str) -> Table fails InvalidInput {
-  var rules = Table.new()
+  var rules = Table.new(), classes = Spellings.new()
   for row in read_rows(text, ["first", "second", "ruling"]) {
     [first, second, word] = row.cells else panic("a row has a cell for each column")
     row.check_class("the first class", first)
     row.check_class("the second class", second)
+    classes.add(first) catch e { fail row.invalid("{e}") }
+    classes.add(second) catch e { fail row.invalid("{e}") }
     ruling = Ruling.from_name(word.lower_ascii())
       else fail row.invalid("the ruling has to be allowed or forbidden")
     rules.add(first, second, ruling) catch e { fail row.invalid("{e}") }
@@ -34,10 +37,11 @@ pub fn read_table(text: Str) -> Table fails InvalidInput {
 // Reads CSV with the columns unit, item, primary and subsidiary. The last is empty, or has classes
 // with semicolons between them.
 pub fn read_load(text: Str) -> Load fails InvalidInput {
-  var load = Load.new()
+  var load = Load.new(), units = Spellings.new()
   for row in read_rows(text, ["unit", "item", "primary", "subsidiary"]) {
     [unit, name, primary, others] = row.cells else panic("a row has a cell for each column")
     row.check_name("the unit", unit)
+    units.add(unit) catch e { fail row.invalid("{e}") }
     row.check_name("the item", name)
     row.check_class("the primary class", primary)
     subsidiary = split_classes(others)

@@ -92,3 +92,13 @@ test "one damaged byte is an error, or leaves every item in the load" (position:
   load = read_load(text) catch _ { return }
   expect load.units.values().sum(items => items.size) == 3
 }
+
+test "a second spelling can't hide a contradiction" {
+  expect table_problem("{table_header}acid,gas,forbidden\n{each("Acid,gas", "gas,Acid")},allowed\n")
+    == `line 3: "Acid" and "acid" are too alike: spell them the same, or rename one`
+}
+
+test "a second spelling can't split a unit" {
+  expect load_problem("{load_header}P1,drum,gas,\np 1,jar,acid,\n")
+    == `line 3: "p 1" and "P1" are too alike: spell them the same, or rename one`
+}
