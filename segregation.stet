@@ -84,6 +84,7 @@ fn check_pair(rules: Table, firsts: [Hazard], seconds: [Hazard]) -> List<Refusal
 
   var refusals = List<Refusal>()
   for i, first in firsts {
+    // The refusals so far are the clashes of the hazards that are done.
     invariant every refusal: Refusal {
       refusals.has(refusal)
         == (firsts[..i].has(refusal.first)
