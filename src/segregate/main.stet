@@ -51,7 +51,7 @@ fn print_report(verdicts: [Verdict]) {
     }
 
     refused = verdicts.count(verdict => not verdict.passes())
-    add("{verdicts.size.with_noun("unit", "units")} checked, {refused} refused\n")
+    add("{verdicts.size.with_noun("unit", "units")} checked, {refused.with_commas()} refused\n")
   })
 }
 

@@ -1,0 +1,5 @@
+first,second,ruling
+flammable,flammable,allowed
+flammable,toxic,allowed
+flammable,oxidizer,forbidden
+corrosive,toxic,allowed
