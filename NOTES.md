@@ -15,4 +15,20 @@
 4. Every unit gets a verdict, on all of its own items and on no others.
 5. It doesn't matter which way round I write a pair, and a table that contradicts itself never lets
    the pair through.
-6. A mistake in a file never makes an item or a hazard vanish. I get an error, and no verdicts.
+6. A row or a column that can't be understood is never skipped. I get an error, and no verdicts.
+
+## Other rules
+- Names are compared exactly. An item whose class is `Toxic` isn't covered by a row for `toxic`, and
+  there are no wildcards or families of classes.
+- A file is rejected if two units of a load, or two classes of a table, differ only in case, spaces,
+  invisible characters or Unicode form, since that could hide a clash. A table or a load that's built
+  in code isn't checked for this.
+- A table may repeat a ruling. A class that an item repeats counts once.
+- In a file, spaces around a name, blank rows and a byte-order mark are ignored, and so is the case of
+  the header and of a ruling.
+- In a file, no name may be blank or have a control character, and no class may have a semicolon.
+- Only the first problem that's found in the files is reported, with its line.
+- A table with only its header lists no pairs. A load with only its header has no units, and exits
+  with 0. A file with no header is an error.
+- Units are reported in the order that they first appear, and their rows needn't be together. Refusals
+  follow the order of the items, with primary classes before subsidiary ones.
