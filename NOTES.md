@@ -23,6 +23,8 @@
 - A file is rejected if two units of a load, or two classes of a table, differ only in case, spaces,
   invisible characters or Unicode form, since that could hide a clash. A table or a load that's built
   in code isn't checked for this.
+- In code, adding a ruling that contradicts an earlier one fails, and leaves the pair forbidden,
+  whichever ruling came first. The rest of the table can still be used.
 - A table may repeat a ruling. A class that an item repeats counts once.
 - In a file, spaces around a name, blank rows and a byte-order mark are ignored, and so is the case of
   the header and of a ruling.

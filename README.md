@@ -73,7 +73,7 @@ These are proved for every table and load, in each call that returns:
 - Each unit gets one verdict, on its own items. Adding an item puts it in the unit that you name, and
   loses or moves no other.
 - A table lists just the pairs that were added, and reads the same both ways round. Adding a pair fails
-  exactly when it contradicts an earlier ruling, and then changes nothing.
+  exactly when it contradicts an earlier ruling, and then leaves that pair forbidden for good.
 
 These are only tested: reading the CSV files, noticing repeated or look-alike names, listing each
 clash just once and in order, and the command's report and exit codes.

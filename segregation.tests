@@ -49,13 +49,23 @@ test "an item isn't checked against itself" {
   expect check_unit(sample_table(), []).is_empty()
 }
 
+test "a contradiction that's caught and ignored still keeps the pair apart" {
+  var rules = Table.new()
+  items = [item_of("x", ["acid"]), item_of("y", ["base"])]
+  rules.add("acid", "base", :allowed)
+  expect rules.add("base", "acid", :forbidden) fails Contradiction { .. }
+  expect check_unit(rules, items).map(summary) == ["x/acid y/base forbidden"]
+  expect rules.add("acid", "base", :allowed) fails Contradiction { .. }
+  expect check_unit(rules, items).map(summary) == ["x/acid y/base forbidden"]
+}
+
 // The generated loads use few classes and units, so that they often meet.
 type Class = a | b | c | d
 type UnitName = north | south | east
 data Row { first: Class, second: Class, is_allowed: Bool }
 data Placed { unit: UnitName, primary: Class, subsidiary: List<Class> }
 
-// The spec's words, on the generated rows themselves. The first row for a pair decides it.
+// The spec's words, on the generated rows themselves. Any row that forbids a pair decides it.
 fn model(rows: [Row], placed: [Placed], unit: UnitName) -> List<Text> {
   var found = List<Text>()
   for i, x in placed {
@@ -69,7 +79,7 @@ fn model(rows: [Row], placed: [Placed], unit: UnitName) -> List<Text> {
           pair = "{i}/{p.name} {j}/{q.name}"
           if listed.is_empty() {
             found.push("{pair} unlisted")
-          } else if not listed[0].is_allowed {
+          } else if listed.any(row => not row.is_allowed) {
             found.push("{pair} forbidden")
           }
         }
@@ -83,7 +93,7 @@ fn model(rows: [Row], placed: [Placed], unit: UnitName) -> List<Text> {
 test "each unit has exactly the model's refusals" (rows: List<Row>, placed: List<Placed>) {
   var rules = Table.new(), load = Load.new(), units = List<UnitName>()
   for row in rows {
-    // A contradiction leaves the earlier ruling in place.
+    // This caller ignores contradictions.
     rules.add(
       row.first.name,
       row.second.name,

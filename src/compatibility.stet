@@ -26,28 +26,30 @@ pub fn Table.new() -> Table {
 // Returns what the table says of two classes, or none if it doesn't list them as a pair.
 pub fn Table.ruling(self, first: Str, second: Str) -> Ruling? { lookup(@rulings, first, second) }
 
-// Lists a pair, in both orders. Repeating a ruling is harmless, and reversing one fails.
+// Lists a pair, in both orders. Repeating a ruling is harmless. Reversing one fails, and leaves the
+// pair forbidden, so that a caller who catches the failure and carries on can't let it through.
 pub fn Table.add(edit self, first: Str, second: Str, ruling: Ruling) fails Contradiction {
   claim fails == ((old self).ruling(first, second) is some(earlier) and earlier != ruling)
-  claim if fails { identical(self, old self) }
-  claim if succeeds {
-    every a: Text, b: Text {
-      is_this_pair = (a == first and b == second) or (a == second and b == first)
-      @ruling(a, b) == if is_this_pair { ruling } else { (old self).ruling(a, b) }
-    }
+  claim @ruling(first, second) == if succeeds { ruling } else { Ruling.forbidden }
+  claim every a: Text, b: Text {
+    is_this_pair = (a == first and b == second) or (a == second and b == first)
+    is_this_pair or @ruling(a, b) == (old self).ruling(a, b)
   }
 
-  // Nothing that's forbidden ever becomes allowed.
+  // Whatever anyone has forbidden, now or earlier, stays forbidden, even if the call fails.
+  claim if ruling == :forbidden {
+    @ruling(first, second) == :forbidden and @ruling(second, first) == :forbidden
+  }
+
   claim every a: Text, b: Text {
     if (old self).ruling(a, b) == :forbidden { @ruling(a, b) == :forbidden }
   }
 
-  if @ruling(first, second) is some(earlier) and earlier != ruling {
-    fail Contradiction { first, second }
-  }
-
-  @rulings.get_or_insert(first, Map()).put(second, ruling)
-  @rulings.get_or_insert(second, Map()).put(first, ruling)
+  contradicts = @ruling(first, second) is some(earlier) and earlier != ruling
+  kept = if contradicts { Ruling.forbidden } else { ruling }
+  @rulings.get_or_insert(first, Map()).put(second, kept)
+  @rulings.get_or_insert(second, Map()).put(first, kept)
+  if contradicts { fail Contradiction { first, second } }
 }
 
 fn lookup(rulings: Map<Text, Map<Text, Ruling>>, first: Str, second: Str) -> Ruling? {

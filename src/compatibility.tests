@@ -14,6 +14,8 @@ test "a ruling may be repeated, but not reversed" {
   var rules = Table.new()
   rules.add("acid", "base", ruling)
   rules.add(first, second, ruling)
-  expect rules.add(first, second, opposite) fails Contradiction { .. }
   expect rules.ruling("acid", "base") == ruling
+  expect rules.add(first, second, opposite) fails Contradiction { .. }
+  expect rules.ruling("acid", "base") == :forbidden
+  expect rules.ruling("base", "acid") == :forbidden
 }
