@@ -29,6 +29,8 @@
 - In a file, spaces around a name, blank rows and a byte-order mark are ignored, and so is the case of
   the header and of a ruling.
 - In a file, no name may be blank or have a control character, and no class may have a semicolon.
+  A line break in a cell is refused even at its start or end, since stray quotes, such as ditto marks,
+  may have swallowed a row.
 - Only the first problem that's found in the files is reported, with its line.
 - A table with only its header lists no pairs. A load with only its header has no units, and exits
   with 0. A file with no header is an error.

@@ -53,7 +53,13 @@ pub fn read_load(text: Str) -> Load fails InvalidInput {
 }
 
 fn split_classes(cell: Str) -> List<Text> {
-  if cell.is_empty() { [] } else { cell.split(';').map(class => "{unicode.trim(class)}") }
+  if cell.is_empty() { [] } else { cell.split(';').map(class => trimmed(class)) }
+}
+
+// Removes the spaces around a name. A line break stays for `check_name` to refuse, since it may be
+// the only sign that stray quotes have swallowed a row.
+fn trimmed(name: Str) -> Text {
+  unicode.trim_where(name, c => c.is_space() and c is not '\n' | '\r')
 }
 
 // Returns the rows below the header, apart from blank ones. The header has to have just these
@@ -63,7 +69,7 @@ fn read_rows(text: Str, columns: [Str]) -> List<Row> fails InvalidInput {
   while reader.next() catch e {
     fail InvalidInput { line: e.line, problem: "{e.kind.message()}" }
   } {
-    row = Row { line: reader.line, cells: reader.row.map(cell => "{unicode.trim(cell)}") }
+    row = Row { line: reader.line, cells: reader.row.map(cell => trimmed(cell)) }
     if row.cells.any(cell => not cell.is_empty()) { rows.push(row) }
   }
 

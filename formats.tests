@@ -85,6 +85,22 @@ test "a bad row of a load is refused, with its line" {
   expect load_problem("{load_header}P1,drum,gas,\n{row}\n") == "line 3: {problem}"
 }
 
+test "ditto marks can't swallow a row" {
+  (rows, what) = each(
+    ("P1,fuel,gas,\"\nP1,bleach,acid,\"\n", "a subsidiary class"),
+    ("P1,fuel,gas,\"\r\nP1,bleach,acid,\"\r\n", "a subsidiary class"),
+    ("P1,fuel,gas,\"toxic;\nP1,bleach,acid,toxic\"\n", "a subsidiary class"),
+    ("\",fuel,gas,\n\",bleach,acid,\n", "the unit"),
+  )
+  expect load_problem("{load_header}{rows}")
+    == "line 2: {what} has a line break or another control character"
+}
+
+test "ditto marks can't swallow a ruling" {
+  expect table_problem("{table_header}\",acid,forbidden\n\",gas,allowed\n")
+    == "line 2: the first class has a line break or another control character"
+}
+
 test "one damaged byte is an error, or leaves every item in the load" (position: u8, byte: u8) {
   var bytes = concat([load_header, "P1,drum,gas,\nP1,\"tin, red\",acid,toxic;gas\nP2,jar,acid,\n"])
   bytes[Int(position) % bytes.size] = byte
