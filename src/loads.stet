@@ -23,6 +23,24 @@ DuplicateItem is Shown {
 
 // Units are in the order that they were first named, and items in the order that they were added.
 pub type Load { pub readonly units: Map<Text, List<Item>>, item_names: Set<Text> }
+  claim every name: Text { @item_names.has(name) == has_item_called(@units, name) }
+
+  // A name belongs to one item, in one place.
+  claim every unit, items in @units {
+    every other_unit, others in @units {
+      every i, x in items {
+        every j, y in others {
+          if x.name == y.name { unit == other_unit and i == j }
+        }
+      }
+    }
+  }
+
+pub spec fn has_item_called(units: Map<Text, List<Item>>, name: Text) -> Bool {
+  any _, items in units {
+    any item in items { item.name == name }
+  }
+}
 
 // Returns a load with no units.
 pub fn Load.new() -> Load {
@@ -33,7 +51,7 @@ pub fn Load.new() -> Load {
 
 // Assigns an item to the unit with that name, which is created if it's new.
 pub fn Load.add(edit self, unit: Str, take item: Item) fails DuplicateItem {
-  claim fails == (old @item_names).has((old item).name)
+  claim fails == has_item_called(old @units, (old item).name)
   claim if fails { identical(self, old self) }
 
   // The item joins its own unit, and no item that was added earlier is lost or moved.
@@ -43,6 +61,11 @@ pub fn Load.add(edit self, unit: Str, take item: Item) fails DuplicateItem {
 
   claim every other: Text {
     other == unit or @units.get(other) == (old @units).get(other)
+  }
+
+  // A new unit goes last, and the others keep their order.
+  claim if succeeds {
+    @units.keys() == (old @units).keys() + if (old @units).has(unit) { [] } else { [unit] }
   }
 
   if @item_names.has(item.name) { fail DuplicateItem { name: item.name } }
