@@ -32,6 +32,13 @@ pub fn check(rules: Table, load: Load) -> List<Verdict> {
     result[k].unit == unit and are_the_clashes(rules, load.units[unit], result[k].refusals)
   }
 
+  claim every verdict in result {
+    verdict.refusals == clashes_in_order(rules, load.units[verdict.unit])
+  }
+
+  // Nobody is told of the same clash twice.
+  claim every verdict in result { has_no_repeats(verdict.refusals) }
+
   // Nothing passes unless the table allows it, and nothing that it allows is held back.
   claim every verdict in result {
     verdict.passes() == may_all_share(rules, load.units[verdict.unit])
@@ -44,15 +51,23 @@ pub fn check(rules: Table, load: Load) -> List<Verdict> {
 pub fn check_unit(rules: Table, items: [Item]) -> List<Refusal> {
   claim are_the_clashes(rules, items, result)
   claim result.is_empty() == may_all_share(rules, items)
+  claim result == clashes_in_order(rules, items)
+  claim if items.all_distinct(item => item.name) { has_no_repeats(result) }
 
   hazards = items.map(hazards_of)
   var refusals = List<Refusal>()
   for i in 0..items.size {
+    invariant refusals == range_list(0, i).flat_map(k => clashes_with_later(rules, items, k))
+    invariant if items.all_distinct(item => item.name) { has_no_repeats(refusals) }
     invariant every refusal: Refusal {
       refusals.has(refusal) == is_clash_before(rules, items, i, refusal)
     }
 
+    spec before = refusals
     for j in i + 1..items.size {
+      invariant refusals
+        == before + items[i + 1..j].flat_map(y => clashes_between(rules, items[i], y))
+      invariant if items.all_distinct(item => item.name) { has_no_repeats(refusals) }
       invariant every refusal: Refusal {
         refusals.has(refusal)
           == (is_clash_before(rules, items, i, refusal)
@@ -69,12 +84,16 @@ pub fn check_unit(rules: Table, items: [Item]) -> List<Refusal> {
 
 fn hazards_of(item: Item) -> List<Hazard> {
   claim every hazard: Hazard { result.has(hazard) == is_hazard_of(item, hazard) }
+  claim result == hazards_in_order(item)
+  claim has_no_repeats(result)
 
   item.hazards().map(class => Hazard { item: item.name, class })
 }
 
 // Checks each hazard of one item against each hazard of another.
 fn check_pair(rules: Table, firsts: [Hazard], seconds: [Hazard]) -> List<Refusal> {
+  claim result == firsts.flat_map(first => clashes_of(rules, first, seconds))
+  claim if has_no_repeats(firsts) and has_no_repeats(seconds) { has_no_repeats(result) }
   claim every refusal: Refusal {
     result.has(refusal)
       == (firsts.has(refusal.first)
@@ -85,6 +104,8 @@ fn check_pair(rules: Table, firsts: [Hazard], seconds: [Hazard]) -> List<Refusal
   var refusals = List<Refusal>()
   for i, first in firsts {
     // The refusals so far are the clashes of the hazards that are done.
+    invariant refusals == firsts[..i].flat_map(done => clashes_of(rules, done, seconds))
+    invariant if has_no_repeats(firsts) and has_no_repeats(seconds) { has_no_repeats(refusals) }
     invariant every refusal: Refusal {
       refusals.has(refusal)
         == (firsts[..i].has(refusal.first)
@@ -94,6 +115,8 @@ fn check_pair(rules: Table, firsts: [Hazard], seconds: [Hazard]) -> List<Refusal
 
     spec before = refusals
     for j, second in seconds {
+      invariant refusals == before + clashes_of(rules, first, seconds[..j])
+      invariant if has_no_repeats(firsts) and has_no_repeats(seconds) { has_no_repeats(refusals) }
       invariant every refusal: Refusal {
         refusals.has(refusal)
           == (before.has(refusal)
@@ -168,9 +191,37 @@ spec fn has_true_reason(rules: Table, refusal: Refusal) -> Bool {
   }
 }
 
+// The clashes by first item, then by second item, then by first class, and then by second class.
+spec fn clashes_in_order(rules: Table, items: [Item]) -> [Refusal] {
+  range_list(0, items.size).flat_map(i => clashes_with_later(rules, items, i))
+}
+
+spec fn clashes_with_later(rules: Table, items: [Item], i: Int) -> [Refusal] {
+  if not (0 <= i < items.size) { return [] }
+  items[i + 1..].flat_map(y => clashes_between(rules, items[i], y))
+}
+
+spec fn clashes_between(rules: Table, x: Item, y: Item) -> [Refusal] {
+  hazards_in_order(x).flat_map(first => clashes_of(rules, first, hazards_in_order(y)))
+}
+
+spec fn hazards_in_order(item: Item) -> [Hazard] {
+  loads.without_repeats(classes_of(item)).map(class => Hazard { item: item.name, class })
+}
+
+spec fn clashes_of(rules: Table, first: Hazard, seconds: [Hazard]) -> [Refusal] {
+  seconds.flat_map(second => match rules.ruling(first.class, second.class) {
+    some(:allowed) => []
+    some(:forbidden) => [Refusal { first, second, reason: :forbidden }]
+    none => [Refusal { first, second, reason: :unlisted }]
+  })
+}
+
+spec fn has_no_repeats<T: Exact>(xs: [T]) -> Bool { xs.all_distinct(x => x) }
+
 proof fn no_clash_means_allowed(rules: Table, items: [Item], refusals: [Refusal]) {
   require are_the_clashes(rules, items, refusals)
-  claim if refusals.is_empty() { may_all_share(rules, items) }
+  claim refusals.is_empty() == may_all_share(rules, items)
 
   if refusals.is_empty() {
     prove every i in 0..items.size {
@@ -180,6 +231,8 @@ proof fn no_clash_means_allowed(rules: Table, items: [Item], refusals: [Refusal]
     } by {
       allowed_unless_clash(rules, items[i], items[j])
     }
+  } else {
+    prove is_clash_before(rules, items, items.size, refusals[0])
   }
 }
 

@@ -65,14 +65,22 @@ type UnitName = north | south | east
 data Row { first: Class, second: Class, is_allowed: Bool }
 data Placed { unit: UnitName, primary: Class, subsidiary: List<Class> }
 
+// Each class once, in the order that it's first written.
+fn Placed.classes(self) -> List<Class> {
+  written = [@primary] + @subsidiary
+  Class.all
+    .filter(class => written.has(class))
+    .sorted_by(class => written.find(class) else panic("it's written"))
+}
+
 // The spec's words, on the generated rows themselves. Any row that forbids a pair decides it.
 fn model(rows: [Row], placed: [Placed], unit: UnitName) -> List<Text> {
   var found = List<Text>()
   for i, x in placed {
     for j, y in placed {
       if i >= j or x.unit != unit or y.unit != unit { continue }
-      for p in Class.all.filter(class => class == x.primary or x.subsidiary.has(class)) {
-        for q in Class.all.filter(class => class == y.primary or y.subsidiary.has(class)) {
+      for p in x.classes() {
+        for q in y.classes() {
           listed = rows.filter(
             row => (row.first, row.second) == (p, q) or (row.first, row.second) == (q, p)
           )
@@ -87,10 +95,13 @@ fn model(rows: [Row], placed: [Placed], unit: UnitName) -> List<Text> {
     }
   }
 
-  found.sorted()
+  found
 }
 
-test "each unit has exactly the model's refusals" (rows: List<Row>, placed: List<Placed>) {
+test "each unit has exactly the model's refusals, in order" (
+  rows: List<Row>,
+  placed: List<Placed>,
+) {
   var rules = Table.new(), load = Load.new(), units = List<UnitName>()
   for row in rows {
     // This caller ignores contradictions.
@@ -111,7 +122,7 @@ test "each unit has exactly the model's refusals" (rows: List<Row>, placed: List
   for i, unit in units {
     expected = model(rows, placed, unit)
     expect verdicts[i].unit == unit.name
-    expect verdicts[i].refusals.map(summary).sorted() == expected
+    expect verdicts[i].refusals.map(summary) == expected
     expect verdicts[i].passes() == expected.is_empty()
   }
 }

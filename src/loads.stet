@@ -9,9 +9,26 @@ pub fn Item.hazards(self) -> List<Text> {
     result.has(class) == (class == @primary or @subsidiary.has(class))
   }
 
+  claim result == without_repeats([@primary] + @subsidiary)
+
   var classes: List<Text> = [@primary]
-  for class in @subsidiary { classes.push_unique(class) }
+  for i, class in @subsidiary {
+    invariant classes == without_repeats([@primary] + @subsidiary[..i])
+
+    classes.push_unique(class)
+  }
+
   classes
+}
+
+// Each class once, where it first appears.
+pub spec fn without_repeats(classes: [Text]) -> [Text] {
+  claim every class: Text { result.has(class) == classes.has(class) }
+  claim result.all_distinct(class => class)
+
+  last = classes.last() else return []
+  earlier = without_repeats(classes[..classes.size - 1])
+  if earlier.has(last) { earlier } else { earlier + [last] }
 }
 
 // The failure for a name that's given to two items, since a refusal couldn't say which it meant.
