@@ -5,7 +5,11 @@ pub module
 import csv
 import unicode
 import ./segregation { Item, Load, Ruling, Table }
+import ./src/loads
 import ./src/spellings { Spellings }
+
+const table_columns = ["first", "second", "ruling"]
+const load_columns = ["unit", "item", "primary", "subsidiary"]
 
 // The failure for a text that can't be read in full. Lines are counted from 1.
 pub data InvalidInput { line: Int, problem: Text }
@@ -19,8 +23,13 @@ data Row { line: Int, cells: List<Text> }
 
 // Reads CSV with the columns first, second and ruling. A ruling is allowed or forbidden.
 pub fn read_table(text: Str) -> Table fails InvalidInput {
+  claim if succeeds { is_table_of(read_rows(text, table_columns), result) }
+
+  rows = read_rows(text, table_columns)
   var rules = Table.new(), classes = Spellings.new()
-  for row in read_rows(text, ["first", "second", "ruling"]) {
+  for i, row in rows {
+    invariant is_table_of(rows[..i], rules)
+
     [first, second, word] = row.cells else panic("a row has a cell for each column")
     row.check_class("the first class", first)
     row.check_class("the second class", second)
@@ -37,8 +46,13 @@ pub fn read_table(text: Str) -> Table fails InvalidInput {
 // Reads CSV with the columns unit, item, primary and subsidiary. The last is empty, or has classes
 // with semicolons between them.
 pub fn read_load(text: Str) -> Load fails InvalidInput {
+  claim if succeeds { is_load_of(read_rows(text, load_columns), result) }
+
+  rows = read_rows(text, load_columns)
   var load = Load.new(), units = Spellings.new()
-  for row in read_rows(text, ["unit", "item", "primary", "subsidiary"]) {
+  for i, row in rows {
+    invariant is_load_of(rows[..i], load)
+
     [unit, name, primary, others] = row.cells else panic("a row has a cell for each column")
     row.check_name("the unit", unit)
     units.add(unit) catch e { fail row.invalid("{e}") }
@@ -53,6 +67,8 @@ pub fn read_load(text: Str) -> Load fails InvalidInput {
 }
 
 fn split_classes(cell: Str) -> List<Text> {
+  claim are_classes_in(cell, result)
+
   if cell.is_empty() { [] } else { cell.split(';').map(class => trimmed(class)) }
 }
 
@@ -105,4 +121,54 @@ fn Row.check_class(self, what: Str, class: Str) fails InvalidInput {
   if class.has(';') {
     fail @invalid("{what} has a semicolon, but has to be a single class")
   }
+}
+
+// What the rows of a file mean, for the claims above.
+
+spec fn Row.cell(self, column: Int) -> Text { @cells.get(column) else "" }
+
+// Every row's ruling is in the table, and the table lists no pair that isn't in a row.
+spec fn is_table_of(rows: [Row], rules: Table) -> Bool {
+  (every row in rows { row.is_ruling_in(rules) }) and every a: Text, b: Text {
+    rules.ruling(a, b) is none or any row in rows { row.is_about(a, b) or row.is_about(b, a) }
+  }
+}
+
+spec fn Row.is_about(self, first: Text, second: Text) -> Bool {
+  @cell(0) == first and @cell(1) == second
+}
+
+spec fn Row.is_ruling_in(self, rules: Table) -> Bool {
+  [first, second, word] = @cells else return false
+  match rules.ruling(first, second) {
+    some(:allowed) => word.lower_ascii() == "allowed"
+    some(:forbidden) => word.lower_ascii() == "forbidden"
+    none => false
+  }
+}
+
+// The units are those that the rows name, in order, and each has an item for each of its rows.
+spec fn is_load_of(rows: [Row], load: Load) -> Bool {
+  load.units.keys() == loads.without_repeats(rows.map(row => row.cell(0))) and every unit: Text {
+    are_items_of(rows.filter(row => row.cell(0) == unit), load.units.get(unit) else [])
+  }
+}
+
+spec fn are_items_of(rows: [Row], items: [Item]) -> Bool {
+  items.size == rows.size and every i, row in rows { row.describes(items[i]) }
+}
+
+spec fn Row.describes(self, item: Item) -> Bool {
+  [_, name, primary, others] = @cells else return false
+  item.name == name and item.primary == primary and are_classes_in(others, item.subsidiary)
+}
+
+spec fn are_classes_in(cell: Str, classes: [Text]) -> Bool {
+  if cell == "" { return classes.is_empty() }
+  classes.size == cell.parts(';').size
+    and every i, part in cell.parts(';') { is_trimmed_from(classes[i], part) }
+}
+
+spec fn is_trimmed_from(name: Text, written: [u8]) -> Bool {
+  written.size <= Size.max_items() and is_utf8(written) and name == trimmed(written)
 }
