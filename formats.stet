@@ -81,14 +81,19 @@ fn trimmed(name: Str) -> Text {
 // Returns the rows below the header, apart from blank ones. The header has to have just these
 // columns, since one that we ignored might hold a hazard.
 fn read_rows(text: Str, columns: [Str]) -> List<Row> fails InvalidInput {
-  var reader = csv.reader(text, ','), rows = List<Row>()
-  while reader.next() catch e {
-    fail InvalidInput { line: e.line, problem: "{e.kind.message()}" }
-  } {
-    row = Row { line: reader.line, cells: reader.row.map(cell => trimmed(cell)) }
-    if row.cells.any(cell => not cell.is_empty()) { rows.push(row) }
+  claim if succeeds {
+    filled_rows(text).size > 0 and result == filled_rows(text)[1..]
   }
 
+  claim if succeeds {
+    filled_rows(text)[0].cells.map(cell => cell.lower_ascii()) == columns
+  }
+
+  claim if succeeds {
+    every row in result { row.cells.size == columns.size }
+  }
+
+  var rows = filled_rows(text)
   wrong_header = "expected the header {columns.join(",")}"
   if rows.is_empty() { fail InvalidInput { line: 1, problem: wrong_header } }
   header = rows.remove(0)
@@ -98,6 +103,28 @@ fn read_rows(text: Str, columns: [Str]) -> List<Row> fails InvalidInput {
 
   if rows.first_where(row => row.cells.size != columns.size) is some(row) {
     fail row.invalid("expected {columns.size} cells, but found {row.cells.size}")
+  }
+
+  rows
+}
+
+// Returns the rows that aren't blank, including the header.
+fn filled_rows(text: Str) -> List<Row> fails InvalidInput {
+  spec records = csv.table_of(csv.without_bom(text, true), ',')
+  claim if succeeds { result.map(row => row.cells) == filled_cells(records) }
+
+  var reader = csv.reader(text, ','), rows = List<Row>()
+  spec var done: List<List<List<u8>>> = []
+  while reader.next() catch e {
+    fail InvalidInput { line: e.line, problem: "{e.kind.message()}" }
+  } {
+    invariant reader.separator_byte() == ',' and not reader.is_exact()
+    invariant records == done + csv.table_of(reader.remaining(), ',')
+    invariant rows.map(row => row.cells) == filled_cells(done)
+
+    row = Row { line: reader.line, cells: reader.row.map(cell => trimmed(cell)) }
+    spec done += [reader.row]
+    if row.cells.any(cell => not cell.is_empty()) { rows.push(row) }
   }
 
   rows
@@ -166,9 +193,17 @@ spec fn Row.describes(self, item: Item) -> Bool {
 spec fn are_classes_in(cell: Str, classes: [Text]) -> Bool {
   if cell == "" { return classes.is_empty() }
   classes.size == cell.parts(';').size
-    and every i, part in cell.parts(';') { is_trimmed_from(classes[i], part) }
+    and every i, part in cell.parts(';') { classes[i] == trimmed_bytes(part) }
 }
 
-spec fn is_trimmed_from(name: Text, written: [u8]) -> Bool {
-  written.size <= Size.max_items() and is_utf8(written) and name == trimmed(written)
+// The trimmed cells of each record that has anything in it.
+spec fn filled_cells(records: [List<List<u8>>]) -> [List<List<u8>>] {
+  records
+    .map(cells => cells.map(cell => trimmed_bytes(cell)))
+    .filter(cells => cells.any(cell => cell != ""))
+}
+
+// A proof's bytes may not be text, though a cell's always are.
+spec fn trimmed_bytes(written: [u8]) -> [u8] {
+  if written.size <= Size.max_items() and is_utf8(written) { trimmed(written) } else { written }
 }
