@@ -23,6 +23,32 @@ Options is cli.Cli { table_file as "TABLE", load_file as "LOAD" }
 data BadInput { message: Text }
 
 fn main() -> u8 {
+  // What's checked is what the readers returned, and what's reported is what the check returned.
+  claim before segregation.check(checked_rules, checked_load) {
+    (any formats.read_table(_) returned rules { identical(rules, checked_rules) })
+      and any formats.read_load(_) returned load { identical(load, checked_load) }
+  }
+
+  claim before print_report(printed) {
+    any segregation.check(_, _) returned verdicts { printed == verdicts }
+  }
+
+  // Once a load is checked, 0 means just that every unit passes and that the report was written.
+  claim every segregation.check(_, _) returned verdicts {
+    if print_report returned _ {
+      result == if every verdict in verdicts { verdict.refusals.is_empty() } { 0 } else { 1 }
+    } else {
+      result == 3
+    }
+  }
+
+  // Bad input gets no verdicts, and any other input is checked.
+  claim if read_file failed _ or formats.read_table failed _ or formats.read_load failed _ {
+    result == 2 and print_report never called
+  } else {
+    read_file never called or segregation.check called
+  }
+
   options = cli.read<Options>("segregate") catch e { return cli.report(e) }
   rules = read_file(options.table_file.path(), formats.read_table) catch e { return e.report() }
   load = read_file(options.load_file.path(), formats.read_load) catch e { return e.report() }
