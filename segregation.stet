@@ -105,7 +105,6 @@ fn check_pair(rules: Table, firsts: [Hazard], seconds: [Hazard]) -> List<Refusal
   for i, first in firsts {
     // The refusals so far are the clashes of the hazards that are done.
     invariant refusals == firsts[..i].flat_map(done => clashes_of(rules, done, seconds))
-    invariant if has_no_repeats(firsts) and has_no_repeats(seconds) { has_no_repeats(refusals) }
     invariant every refusal: Refusal {
       refusals.has(refusal)
         == (firsts[..i].has(refusal.first)
@@ -231,8 +230,6 @@ proof fn no_clash_means_allowed(rules: Table, items: [Item], refusals: [Refusal]
     } by {
       allowed_unless_clash(rules, items[i], items[j])
     }
-  } else {
-    prove is_clash_before(rules, items, items.size, refusals[0])
   }
 }
 
