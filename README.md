@@ -64,16 +64,41 @@ each.
 
 ## What's proved, and what's tested
 
-These are proved for every table and load, in each call that returns:
+The proofs cover every input, in each call that returns.
+
+**Proved of the library:**
 - A unit passes exactly when the table allows every hazard of each of its items, primary or
   subsidiary, with every hazard of each other one. So an unlisted pair never passes, even if both
   classes are the same.
 - A unit's refusals include every clash and nothing else, each with the right items, classes and
-  reason.
-- Each unit gets one verdict, on its own items. Adding an item puts it in the unit that you name, and
-  loses or moves no other.
+  reason. They follow the order of the items, and then of their classes, with primary ones first.
+- No refusal is listed twice. For `check_unit`, that takes items with different names.
+- Each unit gets one verdict, on its own items, in the order that the units were first named. Adding an
+  item puts it last in the unit that you name, and loses or moves no other.
+- No two items of a load have the same name. Adding one fails exactly when the load has an item of
+  that name, and then changes nothing.
 - A table lists just the pairs that were added, and reads the same both ways round. Adding a pair fails
-  exactly when it contradicts an earlier ruling, and then leaves that pair forbidden for good.
+  exactly when it contradicts an earlier ruling. A pair that has ever been added as forbidden stays
+  forbidden, even if that call failed and you carried on.
 
-These are only tested: reading the CSV files, noticing repeated or look-alike names, listing each
-clash just once and in order, and the command's report and exit codes.
+**Proved of a file that's accepted:**
+- It has the right header, and each row has a cell for each column. No row that the CSV has is skipped,
+  apart from blank ones.
+- The table has every row's ruling, and no pair that isn't in a row.
+- The load has one item for each row and no others, in the rows' order, each with its row's unit, name
+  and classes.
+
+Those speak of names once the spaces around them are trimmed. The trimming is only tested.
+
+**Proved of the command:** it checks the table and the load that the readers returned, and hands those
+verdicts to the code that prints the report. Once that has succeeded, it exits with 0 if every unit
+passes, and otherwise with 1. If the printing fails, it exits with 3. If a file can't be read or is
+rejected, it exits with 2, and prints no report.
+
+**Only tested:**
+- That a good file is accepted, and that one with a blank, unprintable or look-alike name is rejected.
+  That includes a name in which stray quotes have swallowed a row. Both readers are compared with a
+  plain one, on a sample with each one-byte change in ASCII, and with each pair of stray quotes.
+- The wording and the line number of each error.
+- The command's arguments, its opening of the right files, and the text of its report. The whole report
+  and the exit code are compared with a model's, on generated files.
