@@ -90,7 +90,8 @@ The proofs cover every input, in each call that returns.
 
 Those speak of names once the spaces around them are trimmed. The trimming is only tested.
 
-**Proved of the command:** it checks the table and the load that the readers returned, and hands those
+**Proved of the command, once its arguments are accepted:**
+It checks the table and the load that the readers returned, and hands those
 verdicts to the code that prints the report. Once that has succeeded, it exits with 0 if every unit
 passes, and otherwise with 1. If the printing fails, it exits with 3. If a file can't be read or is
 rejected, it exits with 2, and prints no report.

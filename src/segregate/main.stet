@@ -46,7 +46,7 @@ fn main() -> u8 {
   claim if read_file failed _ or formats.read_table failed _ or formats.read_load failed _ {
     result == 2 and print_report never called
   } else {
-    read_file never called or segregation.check called
+    cli.read failed _ or segregation.check called
   }
 
   options = cli.read<Options>("segregate") catch e { return cli.report(e) }
