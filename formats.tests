@@ -101,6 +101,18 @@ test "ditto marks can't swallow a ruling" {
     == "line 2: the first class has a line break or another control character"
 }
 
+// A spreadsheet saves a cell that holds a ditto mark as four quotes.
+test "a ditto mark or an invisible cell isn't a unit of its own" {
+  unit = each(`""""`, "\u{201d}", "\u{3003}", "''", "-", "\u{200b}")
+  expect load_problem("{load_header}Pallet 1,fuel,gas,\n{unit},bleach,acid,\n")
+    == "line 3: the unit has no letter or digit"
+}
+
+test "a ditto mark isn't a class of its own, which could hide a contradiction" {
+  rows = "acid,gas,allowed\nacid,base,forbidden\n\"\"\"\",gas,forbidden\n"
+  expect table_problem("{table_header}{rows}") == "line 4: the first class has no letter or digit"
+}
+
 test "one damaged byte is an error, or leaves every item in the load" (position: u8, byte: u8) {
   var bytes = concat([load_header, "P1,drum,gas,\nP1,\"tin, red\",acid,toxic;gas\nP2,jar,acid,\n"])
   bytes[Int(position) % bytes.size] = byte
