@@ -113,6 +113,43 @@ test "a ditto mark isn't a class of its own, which could hide a contradiction" {
   expect table_problem("{table_header}{rows}") == "line 4: the first class has no letter or digit"
 }
 
+// Whether it's accepted, for each cell of either format that holds a name.
+fn acceptances(name: Str) -> List<Bool> {
+  cell = name.replace("\"", "\"\"")
+  table_rows = ["\"{cell}\",gas,allowed", "gas,\"{cell}\",allowed"]
+  load_rows = [
+    "\"{cell}\",jar,gas,",
+    "P1,\"{cell}\",gas,",
+    "P1,jar,\"{cell}\",",
+    "P1,jar,gas,\"acid;{cell}\"",
+  ]
+  table_rows.map(row => table_problem("{table_header}{row}") == "read")
+    + load_rows.map(row => load_problem("{load_header}{row}") == "read")
+}
+
+// Every character that has a Unicode property.
+fn chars_with(property: Str) -> List<Char> {
+  ranges = unicode.property_ranges(property) else panic("Unicode has this property")
+  var chars = List<Char>()
+  for ends in ranges.chunks(2) {
+    for code in ends[0]..=ends[1] {
+      chars.push(Char.of(u32(code)) else panic("it's a character"))
+    }
+  }
+
+  chars
+}
+
+test "no sign or invisible character is taken for a name, in any cell" {
+  property = each("Punctuation", "Symbol", "Modifier_Letter", "Default_Ignorable_Code_Point")
+  for c in chars_with(property) { expect (c, acceptances("{c}").has(true)) == (c, false) }
+}
+
+test "a name may be in any script, and have signs in it" {
+  name = each("x", "3", "Ж", "ق", "箱", "क", "Ⅳ", "٣", "パレット", "#1", "6\" (-)", "☢ 7")
+  expect not acceptances(name).has(false)
+}
+
 test "one damaged byte is an error, or leaves every item in the load" (position: u8, byte: u8) {
   var bytes = concat([load_header, "P1,drum,gas,\nP1,\"tin, red\",acid,toxic;gas\nP2,jar,acid,\n"])
   bytes[Int(position) % bytes.size] = byte
@@ -180,7 +217,10 @@ fn plain_rows(text: Str, header: Str) -> List<List<Text>>? {
   copy rows[1..]
 }
 
-fn is_plain_name(name: Str) -> Bool { name != "" and name.bytes.all(byte => byte is ' '..='~') }
+fn is_plain_name(name: Str) -> Bool {
+  name.bytes.all(byte => byte is ' '..='~')
+    and name.bytes.any(byte => byte.is_letter() or byte.is_digit())
+}
 
 fn is_plain_class(class: Str) -> Bool { is_plain_name(class) and not class.has(';') }
 
