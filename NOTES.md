@@ -28,7 +28,9 @@
 - A table may repeat a ruling. A class that an item repeats counts once.
 - In a file, spaces around a name, blank rows and a byte-order mark are ignored, and so is the case of
   the header and of a ruling.
-- In a file, no name may be blank or have a control character, and no class may have a semicolon.
+- In a file, each name needs a letter or a digit, of any script. So a ditto mark, a dash or a cell
+  that only looks empty is an error, even as a subsidiary class.
+- In a file, no name may have a control character, and no class may have a semicolon.
   A line break in a cell is refused even at its start or end, since stray quotes, such as ditto marks,
   may have swallowed a row.
 - Only the first problem that's found in the files is reported, with its line.

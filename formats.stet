@@ -139,6 +139,19 @@ fn Row.check_name(self, what: Str, name: Str) fails InvalidInput {
   if name.char_list().any(c => c.is_unsafe_to_print()) {
     fail @invalid("{what} has a line break or another control character")
   }
+
+  // A ditto mark, a dash or a cell that only looks empty would become a unit or a class of its own.
+  if not name.chars.any(is_letter_or_digit) { fail @invalid("{what} has no letter or digit") }
+}
+
+// Unicode also counts some ditto marks and invisible fillers as letters, which this doesn't.
+fn is_letter_or_digit(c: Char) -> Bool {
+  match unicode.category(c) {
+    :uppercase_letter | :lowercase_letter | :titlecase_letter => true
+    :other_letter => not unicode.is_default_ignorable(c)
+    :decimal_number | :letter_number | :other_number => true
+    else => false
+  }
 }
 
 fn Row.check_class(self, what: Str, class: Str) fails InvalidInput {
