@@ -168,6 +168,24 @@ test "a second spelling can't split a unit" {
     == `line 3: "p 1" and "P1" are too alike: spell them the same, or rename one`
 }
 
+test "a unit isn't split by Turkish capitals, another dash or quote, or a blank symbol" {
+  (first, second) = each(
+    ("İZMİR 1", "İzmir 1"),
+    ("KASA SARI", "Kasa sarı"),
+    ("P-1", "P\u{2011}1"),
+    ("Bay - 1", "Bay \u{2013} 1"),
+    ("40' box", "40\u{2019} box"),
+    ("P1", "P1\u{2800}"),
+  )
+  expect load_problem("{load_header}{first},drum,gas,\n{second},jar,acid,\n")
+    == "line 3: \"{second}\" and \"{first}\" are too alike: spell them the same, or rename one"
+}
+
+test "Turkish capitals can't hide a contradiction" {
+  expect table_problem("{table_header}asit,yanıcı,allowed\nasit,YANICI,forbidden\n")
+    == `line 3: "YANICI" and "yanıcı" are too alike: spell them the same, or rename one`
+}
+
 // A plain reader of both formats, written from README.md and NOTES.md. It takes one line at a time,
 // so it can't lose a row, and returns none for a file that has to be refused. It only knows ASCII.
 
