@@ -186,6 +186,53 @@ test "Turkish capitals can't hide a contradiction" {
     == `line 3: "YANICI" and "yanıcı" are too alike: spell them the same, or rename one`
 }
 
+// Whether the two are read as different units, or as different classes of a table.
+fn are_told_apart(first: Str, second: Str) -> Bool {
+  if first == second { return false }
+  (a, b) = (first.replace("\"", "\"\""), second.replace("\"", "\"\""))
+  load_problem("{load_header}\"{a}\",drum,gas,\n\"{b}\",jar,acid,\n") == "read"
+    or table_problem("{table_header}\"{a}\",gas,allowed\n\"{b}\",gas,forbidden\n") == "read"
+}
+
+test "no change of case makes a new name, by the usual rules or by the Turkish ones" {
+  for c in chars_with("Cased") {
+    name = "1{c}"
+    for recased in [
+      unicode.upper(name),
+      unicode.lower(name),
+      unicode.upper(name.replace("i", "İ")),
+      unicode.lower(name.replace("I", "ı").replace("İ", "i")),
+    ] {
+      expect (name, recased, are_told_apart(name, recased)) == (name, recased, false)
+    }
+  }
+}
+
+test "no other way to write a dash, a quote or nothing at all makes a new name" {
+  (plain, others) = each(
+    ("-", chars_with("Dash") + ['ー']),
+    ("'", "`\u{b4}\u{2b9}\u{2bc}\u{2018}\u{2019}\u{201a}\u{201b}\u{2032}\u{ff07}".char_list()),
+    ("\"", "\u{2ba}\u{201c}\u{201d}\u{201e}\u{201f}\u{2033}\u{ff02}".char_list()),
+    ("", chars_with("White_Space") + chars_with("Default_Ignorable_Code_Point")),
+    ("", "\u{2800}\u{fffc}".char_list()),
+  )
+  for c in others {
+    expect (c, are_told_apart("P{plain}1", "P{c}1")) == (c, false)
+  }
+}
+
+test "names that differ in a letter, a digit or a sign are told apart" {
+  (first, second) = each(
+    ("Bay I", "Bay L"),
+    ("1-12", "11-2"),
+    ("4.1", "41"),
+    ("A", "A'"),
+    ("20'", "20\""),
+    ("箱一", "箱二"),
+  )
+  expect are_told_apart(first, second)
+}
+
 // A plain reader of both formats, written from README.md and NOTES.md. It takes one line at a time,
 // so it can't lose a row, and returns none for a file that has to be refused. It only knows ASCII.
 
