@@ -21,8 +21,8 @@
 - Names are compared exactly. An item whose class is `Toxic` isn't covered by a row for `toxic`, and
   there are no wildcards or families of classes.
 - A file is rejected if two units of a load, or two classes of a table, differ only in case, spaces,
-  invisible characters or Unicode form, since that could hide a clash. A table or a load that's built
-  in code isn't checked for this.
+  invisible characters, the style of a dash or a quote, or Unicode form, since that could hide a clash.
+  The Turkish ı and İ count as cases of i. A table or a load that's built in code isn't checked for this.
 - In code, adding a ruling that contradicts an earlier one fails, and leaves the pair forbidden,
   whichever ruling came first. The rest of the table can still be used.
 - A table may repeat a ruling. A class that an item repeats counts once.

@@ -17,17 +17,37 @@ pub type Spellings { by_key: Map<Text, Text> }
 pub fn Spellings.new() -> Spellings { Spellings { by_key: Map() } }
 
 // Remembers a name. Fails if it differs from an earlier one only in case, spaces, invisible
-// characters or Unicode form.
+// characters, the style of a dash or a quote, or Unicode form.
 pub fn Spellings.add(edit self, name: Str) fails Respelled {
   earlier = @by_key.get_or_insert(key_of(name), name)
   if earlier != name { fail Respelled { name, earlier } }
 }
 
 fn key_of(name: Str) -> Text {
-  var visible = ""
-  for c in unicode.nfkc(name).chars {
-    if not c.is_space() and not unicode.is_default_ignorable(c) { visible.push_char(c) }
+  // An acute accent is often typed for an apostrophe, and NFKC would make it a combining mark.
+  var plain = ""
+  for c in unicode.nfkc(name.replace("\u{b4}", "'")).chars {
+    match c {
+      _ if is_invisible(c) => {}
+      _ if is_dash(c) => plain.add("-")
+      '`' | '\u{2b9}' | '\u{2bc}' | '\u{2018}'..='\u{201b}' | '\u{2032}' => plain.add("'")
+      // NFKC writes a double prime as two single ones, so every double quote is written that way.
+      '"' | '\u{2ba}' | '\u{201c}'..='\u{201f}' => plain.add("''")
+      'ı' => plain.add("i")
+      else => plain.push_char(c)
+    }
   }
 
-  unicode.name_key(visible)
+  // Turkish pairs ı with I and i with İ, whose key has an extra dot, so all four count as one.
+  unicode.name_key(plain).replace("i\u{307}", "i")
+}
+
+// The last two are the Braille blank, and what's left where a picture was pasted into text.
+fn is_invisible(c: Char) -> Bool {
+  c.is_space() or unicode.is_default_ignorable(c) or c is '\u{2800}' | '\u{fffc}'
+}
+
+// The last three are the swung dash, the minus sign, and what a Japanese keyboard types for "-".
+fn is_dash(c: Char) -> Bool {
+  unicode.category(c) == :dash_punctuation or c is '\u{2053}' | '\u{2212}' | '\u{30fc}'
 }
