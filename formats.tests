@@ -67,6 +67,12 @@ test "a load's header can't leave out a column of hazards, or add one" {
     == "line 1: expected the header unit,item,primary,subsidiary"
 }
 
+test "the header of a second load that's joined on isn't read as an item" {
+  second = each("{load_header}P2,bleach,acid,\n", "item,unit,primary,subsidiary\nbleach,P1,acid,\n")
+  expect load_problem("{load_header}P1,fuel,gas,\n{second}")
+    == "line 3: this is a second header, but a file may only have one"
+}
+
 test "a bad row of a load is refused, with its line" {
   (row, problem) = each(
     ("P1,jar,gas", "expected 4 cells, but found 3"),
