@@ -73,6 +73,21 @@ test "the header of a second load that's joined on isn't read as an item" {
     == "line 3: this is a second header, but a file may only have one"
 }
 
+test "two files that are joined are refused where the second starts, however it was saved" {
+  (header, row) = each((table_header, "gas,acid,allowed\n"), (load_header, "P1,jar,gas,\n"))
+  var left = header.trim().split(',').map(column => "{column}"), columns = List<Text>()
+  while not left.is_empty() { columns.push(left.remove(each(0..left.size))) }
+  written = "{each("", "\u{feff}")}{each("", " ")}{columns.join(each(",", " , "))}"
+  text = "{header}{row}{each(written, written.upper_ascii())}{each("\n", "\r\n")}"
+  problem = if header == table_header { table_problem(text) } else { load_problem(text) }
+  expect problem.starts_with("line 3: ")
+}
+
+test "a name may be the same as a column's" {
+  expect load_problem("{load_header}unit,item,primary,\nunit,primary,gas,subsidiary\n") == "read"
+  expect table_problem("{table_header}first,second,allowed\n") == "read"
+}
+
 test "a bad row of a load is refused, with its line" {
   (row, problem) = each(
     ("P1,jar,gas", "expected 4 cells, but found 3"),
