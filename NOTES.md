@@ -35,6 +35,7 @@
   may have swallowed a row.
 - Only the first problem that's found in the files is reported, with its line.
 - A table with only its header lists no pairs. A load with only its header has no units, and exits
-  with 0. A file with no header is an error.
+  with 0. A file with no header is an error, and so is one that repeats its header, even with the
+  columns in another order.
 - Units are reported in the order that they first appear, and their rows needn't be together. Refusals
   follow the order of the items, with primary classes before subsidiary ones.

@@ -105,6 +105,10 @@ fn read_rows(text: Str, columns: [Str]) -> List<Row> fails InvalidInput {
     fail row.invalid("expected {columns.size} cells, but found {row.cells.size}")
   }
 
+  if rows.first_where(row => row.is_header(columns)) is some(row) {
+    fail row.invalid("this is a second header, but a file may only have one")
+  }
+
   rows
 }
 
@@ -128,6 +132,13 @@ fn filled_rows(text: Str) -> List<Row> fails InvalidInput {
   }
 
   rows
+}
+
+// Where two files were joined, the second may have other columns first, and a byte-order mark.
+fn Row.is_header(self, columns: [Str]) -> Bool {
+  columns.all(column => {
+    @cells.any(cell => unicode.trim(cell.trim_prefix("\u{feff}")).equals_no_case_ascii(column))
+  })
 }
 
 fn Row.invalid(self, problem: Str) -> InvalidInput { InvalidInput { line: @line, problem } }
