@@ -3,9 +3,21 @@
 ## Open questions about the spec
 - **Is an item checked against itself?** The spec compares each item with each *other* item. So an
   item's own hazards never clash, and an item that's alone in its unit passes, even if the table has
-  never heard of its class.
+  never heard of its class. Refusing such a class would catch typos, but the table would then have to
+  name even the classes that always travel alone.
 - **Can one item be spread over several units?** We take it that it can't, and that an item's name
   identifies it in the whole load. Two drums of the same paint need two names.
+- **Should the units be listed in advance?** Any new name starts a new unit. So fuel in `P1` and bleach
+  in `P01`, `P-1`, `Р1` with a Cyrillic Р, or `ditto` both pass, as they do in `Étage 1` and `ETAGE 1`.
+  Those could be real units, and only a list of the real ones would tell.
+- **Should the library refuse a second spelling, as the files do?** In code, `Pallet 1` and `pallet 1`
+  are two units, and `acid` and `Acid` are two classes, so a clash can pass. We take it that a program
+  passes exact ids, which may differ only in case. Otherwise `Load.add` and `Table.add` should fail.
+- **Should a file have to show that it's complete?** A load that's cut off after a row, or just before
+  a subsidiary class, is checked as it stands and may pass. So does one with only its header. A closing
+  row with a count would catch that, but a plain export from a spreadsheet would no longer be accepted.
+- **Should a huge report be cut short?** The spec has each refusal name its items, so we list them all.
+  A unit of 10,000 items that all clash has 50 million refusals, which take 8 GB of memory.
 
 ## Rules that must always hold
 1. A unit never passes if two of its items have hazards that the table doesn't allow together.

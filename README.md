@@ -35,6 +35,9 @@ The load has a row for each item. Semicolons separate its subsidiary classes, if
     Pallet 2,fuel,flammable,
     Pallet 2,etchant,corrosive,oxidizer;toxic
 
+**Spell each unit the same way on every row.** `P1` beside `p 1` is rejected as a likely slip, but `P1`
+and `P01` are two units, whose items aren't checked against each other.
+
 [NOTES.md](NOTES.md) has the finer rules.
 
 ## The library
@@ -60,11 +63,12 @@ items. To read the CSV formats, import `freight/segregation/formats`, and call `
 
 A million items in units of 20 take about 2 seconds and 500 MB. The time for one unit grows with the
 square of its items, to about 5 seconds for 10,000. Refusals are held in memory, at about 150 bytes
-each.
+each, so 10,000 items that all clash in one unit take 8 GB.
 
 ## What's proved, and what's tested
 
-The proofs cover every input, in each call that returns.
+The proofs cover every input, in each call that returns. They take names exactly as they're spelled,
+so they don't show that two different names really mean two different units or classes.
 
 **Proved of the library:**
 - A unit passes exactly when the table allows every hazard of each of its items, primary or
@@ -97,9 +101,13 @@ passes, and otherwise with 1. If the printing fails, it exits with 3. If a file 
 rejected, it exits with 2, and prints no report.
 
 **Only tested:**
-- That a good file is accepted, and that one with a blank, unprintable or look-alike name is rejected.
-  That includes a name in which stray quotes have swallowed a row. Both readers are compared with a
-  plain one, on a sample with each one-byte change in ASCII, and with each pair of stray quotes.
+- That a good file is accepted. Both readers are compared with a plain one, on a sample with each
+  one-byte change in ASCII, and with each pair of stray quotes.
+- That a file is rejected if it repeats its header, if stray quotes have swallowed a row, or if a name
+  is unprintable or has no letter or digit.
+- That a file is rejected if two of a load's units, or two of a table's classes, differ only in case,
+  spaces, invisible characters, the style of a dash or a quote, or Unicode form. Other look-alikes, such
+  as a Latin and a Cyrillic letter, aren't caught, and nothing that's built in code is checked for this.
 - The wording and the line number of each error.
 - The command's arguments, its opening of the right files, and the text of its report. The whole report
   and the exit code are compared with a model's, on generated files.
