@@ -29,7 +29,8 @@ orders. **A table that both allows and forbids a pair is rejected.**
     flammable,toxic,allowed
     flammable,oxidizer,forbidden
 
-The load has a row for each item. Semicolons separate its subsidiary classes, if it has any.
+The load has a row for each item. Semicolons separate its subsidiary classes, if it has any. Items
+may share a name, unless they're assigned to the same unit.
 
     unit,item,primary,subsidiary
     Pallet 2,fuel,flammable,
@@ -79,8 +80,8 @@ so they don't show that two different names really mean two different units or c
 - No refusal is listed twice. For `check_unit`, that takes items with different names.
 - Each unit gets one verdict, on its own items, in the order that the units were first named. Adding an
   item puts it last in the unit that you name, and loses or moves no other.
-- No two items of a load have the same name. Adding one fails exactly when the load has an item of
-  that name, and then changes nothing.
+- No two items that are assigned to the same unit have the same name. Adding one fails exactly when its
+  unit has an item of that name, and then changes nothing.
 - A table lists just the pairs that were added, and reads the same both ways round. Adding a pair fails
   exactly when it contradicts an earlier ruling. A pair that has ever been added as forbidden stays
   forbidden, even if that call failed and you carried on.

@@ -101,7 +101,7 @@ test "a bad row of a load is refused, with its line" {
       "P1,jar,gas,\"toxic\nP1,tin,acid,gas\"",
       "a subsidiary class has a line break or another control character",
     ),
-    ("P2,drum,acid,", `there's already an item called "drum"`),
+    ("P1,drum,acid,", `there's already an item called "drum"`),
   )
   expect load_problem("{load_header}P1,drum,gas,\n{row}\n") == "line 3: {problem}"
 }
@@ -365,7 +365,7 @@ const sample_table: Text =
   "{table_header}gas,4a,allowed\n\"acid, weak\",gas,forbidden\r\n4b,gas,forbidden\n"
 
 const sample_load: Text =
-  "{load_header}P1,jar a,gas,\nP1,\"tin, red\",acid,toxic;gas\r\nP2,jar b,acid,\n"
+  "{load_header}P1,jar a,gas,\nP1,\"tin, red\",acid,toxic;gas\r\nP2,jar a,acid,\n"
 
 test "the samples are read when they aren't damaged" {
   expect plain_table(sample_table) is not none and plain_load(sample_load) is not none

@@ -31,7 +31,8 @@ pub spec fn without_repeats(classes: [Text]) -> [Text] {
   if earlier.has(last) { earlier } else { earlier + [last] }
 }
 
-// The failure for a name that's given to two items, since a refusal couldn't say which it meant.
+// The failure for a name that's given to two items of the same unit, since a refusal couldn't say
+// which it meant.
 pub data DuplicateItem { name: Text }
 
 DuplicateItem is Shown {
@@ -39,24 +40,16 @@ DuplicateItem is Shown {
 }
 
 // Units are in the order that they were first named, and items in the order that they were added.
-pub type Load { pub readonly units: Map<Text, List<Item>>, item_names: Set<Text> }
-  claim every name: Text { @item_names.has(name) == has_item_called(@units, name) }
-
-  // A name belongs to one item, in one place.
-  claim every unit, items in @units {
-    every other_unit, others in @units {
-      every i, x in items {
-        every j, y in others {
-          if x.name == y.name { unit == other_unit and i == j }
-        }
-      }
-    }
+pub type Load { pub readonly units: Map<Text, List<Item>>, item_names: Set<(Text, Text)> }
+  claim every unit: Text, name: Text {
+    @item_names.has((unit, name)) == has_item_called(@units, unit, name)
   }
 
-pub spec fn has_item_called(units: Map<Text, List<Item>>, name: Text) -> Bool {
-  any _, items in units {
-    any item in items { item.name == name }
-  }
+  // Within a unit, a name belongs to one item.
+  claim every _, items in @units { items.all_distinct(item => item.name) }
+
+pub spec fn has_item_called(units: Map<Text, List<Item>>, unit: Text, name: Text) -> Bool {
+  units.get(unit) is some(items) and any item in items { item.name == name }
 }
 
 // Returns a load with no units.
@@ -68,7 +61,7 @@ pub fn Load.new() -> Load {
 
 // Assigns an item to the unit with that name, which is created if it's new.
 pub fn Load.add(edit self, unit: Str, take item: Item) fails DuplicateItem {
-  claim fails == has_item_called(old @units, (old item).name)
+  claim fails == has_item_called(old @units, unit, (old item).name)
   claim if fails { identical(self, old self) }
 
   // The item joins its own unit, and no item that was added earlier is lost or moved.
@@ -85,7 +78,6 @@ pub fn Load.add(edit self, unit: Str, take item: Item) fails DuplicateItem {
     @units.keys() == (old @units).keys() + if (old @units).has(unit) { [] } else { [unit] }
   }
 
-  if @item_names.has(item.name) { fail DuplicateItem { name: item.name } }
-  _ = @item_names.add(item.name)
+  if not @item_names.put((unit, item.name)) { fail DuplicateItem { name: item.name } }
   @units.get_or_insert(unit, []).push(item)
 }

@@ -12,12 +12,19 @@ test "a unit collects its items, even if others come between them" {
     == ["P2: a c", "P1: b"]
 }
 
-test "two items can't have the same name, in one unit or in two" {
+test "two items of one unit can't have the same name" {
   var load = Load.new()
   load.add("P1", Item { name: "drum", primary: "gas" })
-  expect load.add(each("P1", "P2"), Item { name: "drum", primary: "acid" }) fails DuplicateItem {
-    name: "drum",
-  }
+  expect load.add("P1", Item { name: "drum", primary: "acid" }) fails DuplicateItem { name: "drum" }
 
   expect load.units.values() == [[Item { name: "drum", primary: "gas" }]]
+}
+
+test "a name may stand in several units, for separate items, but only once in each" {
+  (gas, acid) = (Item { name: "drum", primary: "gas" }, Item { name: "drum", primary: "acid" })
+  var load = Load.new()
+  load.add("P1", gas)
+  load.add("P2", acid)
+  expect load.add(each("P1", "P2"), gas) fails DuplicateItem { name: "drum" }
+  expect load.units.values() == [[gas], [acid]]
 }

@@ -36,6 +36,12 @@ test "it lists every refusal, and exits with 1" with scenarios {
   })
 }
 
+test "one name may stand in two units" with scenarios {
+  expect_run("table load", "P1,tank,gas,\nP2,tank,acid,\n", CommandResult {
+    stdout: "P1: ok\nP2: ok\n2 units checked, 0 refused\n",
+  })
+}
+
 test "bad input gives no verdicts, and exits with 2" with scenarios {
   (arguments, message) = each(
     ("table load", `load: line 3: there's already an item called "tank"`),
@@ -43,7 +49,7 @@ test "bad input gives no verdicts, and exits with 2" with scenarios {
     ("table missing", "missing: no such file or folder"),
     ("binary load", "binary: it isn't UTF-8 text"),
   )
-  expect_run(arguments, "P1,tank,gas,\nP2,tank,gas,\n", CommandResult {
+  expect_run(arguments, "P1,tank,gas,\nP1,tank,gas,\n", CommandResult {
     exit_code: 2,
     stderr: "segregate: {message}\n",
   })
