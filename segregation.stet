@@ -4,6 +4,9 @@ pub module
 
 import ./src/compatibility
 import ./src/loads
+import ./src/nesting
+
+pub type Place = nesting.Place
 
 pub type Table = compatibility.Table
 pub type Ruling = compatibility.Ruling
@@ -11,6 +14,10 @@ pub type Contradiction = compatibility.Contradiction
 pub type Item = loads.Item
 pub type Load = loads.Load
 pub type DuplicateItem = loads.DuplicateItem
+pub type Unit = nesting.Unit
+pub type Units = nesting.Units
+pub type BadUnitList = nesting.BadUnitList
+pub type ListProblem = nesting.ListProblem
 
 // Why two classes may not travel together: the table forbids the pair, or doesn't list it.
 pub type Reason = forbidden | unlisted
