@@ -2,6 +2,8 @@
 
 pub module
 
+part src/nested_check
+
 import ./src/compatibility
 import ./src/loads
 import ./src/nesting
@@ -18,6 +20,7 @@ pub type Unit = nesting.Unit
 pub type Units = nesting.Units
 pub type BadUnitList = nesting.BadUnitList
 pub type ListProblem = nesting.ListProblem
+pub type UnlistedUnit = nesting.UnlistedUnit
 
 // Why two classes may not travel together: the table forbids the pair, or doesn't list it.
 pub type Reason = forbidden | unlisted

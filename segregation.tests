@@ -126,3 +126,57 @@ test "each unit has exactly the model's refusals, in order" (
     expect verdicts[i].passes() == expected.is_empty()
   }
 }
+
+// Units inside units.
+
+fn two_pallets() -> Units {
+  Units.of([
+    Unit { name: "C1" },
+    Unit { name: "P1", inside: "C1" },
+    Unit { name: "P2", inside: "C1" },
+  ])
+}
+
+// Fuel on P1, and bleach in the given unit.
+fn fuel_and_bleach(unit: Str) -> Load {
+  var load = Load.new()
+  load.add("P1", item_of("fuel", ["flammable"]))
+  load.add(unit, item_of("bleach", ["oxidizer"]))
+  load
+}
+
+test "a clash between two pallets refuses their container, and neither pallet" {
+  verdicts = check_nested(sample_table(), two_pallets(), fuel_and_bleach("P2"))
+  expect verdicts.map(verdict => (verdict.unit, verdict.passes(), verdict.refusals.size))
+    == [("C1", false, 1), ("P1", true, 0), ("P2", true, 0)]
+  expect verdicts[0].refusals[0] == NestedRefusal {
+    first: NestedHazard { item: "fuel", class: "flammable", unit: "P1" },
+    second: NestedHazard { item: "bleach", class: "oxidizer", unit: "P2" },
+    reason: :forbidden,
+  }
+}
+
+test "a refused pallet refuses its container, which has no refusal of its own" {
+  var load = fuel_and_bleach("P1")
+  load.add("P2", item_of("bait", ["toxic"]))
+  verdicts = check_nested(sample_table(), two_pallets(), load)
+  expect verdicts.map(verdict => (verdict.unit, verdict.passes(), verdict.refusals.size))
+    == [("C1", false, 0), ("P1", false, 1), ("P2", true, 0)]
+}
+
+test "an item in an unlisted unit is a failure, and names are taken exactly" {
+  unit = each("P01", "p1", "P1 ", "")
+  expect check_nested(sample_table(), two_pallets(), fuel_and_bleach(unit)) fails UnlistedUnit {
+    ..,
+  }
+}
+
+test "a clash is found through any depth" {
+  depth = 100_000
+  var listed = List.filled_by(depth, i => Unit { name: "P{i}", inside: "P{i - 1}" })
+  listed[0].inside = none
+  verdicts = check_nested(sample_table(), Units.of(listed), fuel_and_bleach("P{depth - 1}"))
+  expect verdicts.filter(verdict => not verdict.passes()).map(verdict => verdict.refusals.size)
+    == [0, 1]
+  expect verdicts.all(verdict => verdict.has_items) and verdicts[depth - 1].depth == depth - 1
+}

@@ -14,14 +14,22 @@ BadUnitList is Shown {
   fn text(self) -> Text {
     match @problem {
       :listed_twice => "\"{@unit}\" is listed twice"
-      :not_listed => "\"{@unit}\" isn't listed as a unit"
+      :not_listed => "{UnlistedUnit { unit: @unit }}"
       :inside_itself => "\"{@unit}\" is inside itself"
     }
   }
 }
 
-// A unit in the report's order. `holder` is the position of the unit that directly holds it.
-pub data Place { name: Text, holder: Size? }
+// The failure for a load that assigns an item to a unit that isn't in the list.
+pub data UnlistedUnit { unit: Text }
+
+UnlistedUnit is Shown {
+  fn text(self) -> Text { "\"{@unit}\" isn't listed as a unit" }
+}
+
+// A unit in the report's order. `holder` is the position of the unit that directly holds it, and
+// `depth` is how many units it's inside.
+pub data Place { name: Text, holder: Size?, depth: Size }
 
 // Each unit is followed by all that's inside it. Otherwise the units keep the list's order.
 pub type Units { pub readonly places: List<Place>, names: Set<Text> }
@@ -58,6 +66,26 @@ pub fn Units.of(listed: [Unit]) -> Units fails BadUnitList {
 
 pub fn Units.has(self, name: Str) -> Bool { @names.has(name) }
 
+// Returns the innermost unit that is or holds each of two units, or none if they travel apart.
+pub fn Units.innermost(self, first: Size, second: Size) -> Size? {
+  require first <= second < @places.size
+
+  var around = second
+  while around > first { around = try @places[around].holder }
+  around
+}
+
+// Takes a flag for each unit, and also sets it for every unit around one that has it set.
+pub fn Units.spread_outward(self, take flags: List<Bool>) -> List<Bool> {
+  require flags.size == @places.size
+
+  for at, place in reverse @places {
+    if flags[at] and place.holder is some(holder) { flags[holder] = true }
+  }
+
+  flags
+}
+
 // An entry of the list that's still to be placed, and the place of the unit that holds it.
 data Waiting { entry: Size, holder: Size? }
 
@@ -68,7 +96,8 @@ fn arrange(listed: [Unit], outermost: [Size], contents: [List<Size>]) -> List<Pl
   var stack = outermost.reversed().map(entry => Waiting { entry, holder: none })
   while stack.pop() is some(next) {
     for entry in reverse contents[next.entry] { stack.push(Waiting { entry, holder: places.size }) }
-    places.push(Place { name: listed[next.entry].name, holder: next.holder })
+    depth = if next.holder is some(holder) { places[holder].depth + 1 } else { 0 }
+    places.push(Place { name: listed[next.entry].name, holder: next.holder, depth })
   }
 
   places

@@ -44,7 +44,8 @@ test "units nest to any depth, and a loop may be as long" {
   depth = 100_000
   var listed = List.filled_by(depth, i => Unit { name: "{i}", inside: "{i + 1}" })
   listed[depth - 1].inside = none
-  expect Units.of(listed).places[depth - 1] == Place { name: "0", holder: depth - 2 }
+  expect Units.of(listed).places[depth - 1]
+    == Place { name: "0", holder: depth - 2, depth: depth - 1 }
   listed[depth - 1].inside = "1"
   expect Units.of(listed) fails BadUnitList { position: 1, unit: "1", problem: :inside_itself }
 }
