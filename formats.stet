@@ -1,15 +1,16 @@
-// Reads tables and loads from CSV.
+// Reads tables, loads and lists of units from CSV.
 
 pub module
 
 import csv
 import unicode
-import ./segregation { Item, Load, Ruling, Table }
+import ./segregation { Item, Load, Ruling, Table, Unit, Units, UnlistedUnit }
 import ./src/loads
 import ./src/spellings { Spellings }
 
 const table_columns = ["first", "second", "ruling"]
 const load_columns = ["unit", "item", "primary", "subsidiary"]
+const units_columns = ["unit", "inside"]
 
 // The failure for a text that can't be read in full. Lines are counted from 1.
 pub data InvalidInput { line: Int, problem: Text }
@@ -48,6 +49,19 @@ pub fn read_table(text: Str) -> Table fails InvalidInput {
 pub fn read_load(text: Str) -> Load fails InvalidInput {
   claim if succeeds { is_load_of(read_rows(text, load_columns), result) }
 
+  read_items(text, _ => true)
+}
+
+// Reads a load as `read_load` does, but fails at a row whose unit isn't one of these.
+pub fn read_load_in(text: Str, units: Units) -> Load fails InvalidInput {
+  claim if succeeds { is_load_of(read_rows(text, load_columns), result) }
+
+  read_items(text, unit => units.has(unit))
+}
+
+fn read_items(text: Str, is_listed: pure fn(Str) -> Bool) -> Load fails InvalidInput {
+  claim if succeeds { is_load_of(read_rows(text, load_columns), result) }
+
   rows = read_rows(text, load_columns)
   var load = Load.new(), units = Spellings.new()
   for i, row in rows {
@@ -55,6 +69,7 @@ pub fn read_load(text: Str) -> Load fails InvalidInput {
 
     [unit, name, primary, others] = row.cells else panic("a row has a cell for each column")
     row.check_name("the unit", unit)
+    if not is_listed(unit) { fail row.invalid("{UnlistedUnit { unit }}") }
     units.add(unit) catch e { fail row.invalid("{e}") }
     row.check_name("the item", name)
     row.check_class("the primary class", primary)
@@ -64,6 +79,24 @@ pub fn read_load(text: Str) -> Load fails InvalidInput {
   }
 
   load
+}
+
+// Reads CSV with the columns unit and inside. The last is empty, or names the unit that directly
+// holds this one.
+pub fn read_units(text: Str) -> Units fails InvalidInput {
+  rows = read_rows(text, units_columns)
+  var listed = List<Unit>(), names = Spellings.new()
+  for row in rows {
+    [name, inside] = row.cells else panic("a row has a cell for each column")
+    row.check_name("the unit", name)
+    names.add(name) catch e { fail row.invalid("{e}") }
+
+    // A respelled `inside` isn't listed, so it's refused below, at its own row.
+    if not inside.is_empty() { row.check_name("the unit that it's inside", inside) }
+    listed.push(Unit { name, inside: if inside.is_empty() { none } else { inside } })
+  }
+
+  Units.of(listed) catch e { fail rows[e.position].invalid("{e}") }
 }
 
 fn split_classes(cell: Str) -> List<Text> {

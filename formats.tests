@@ -1,5 +1,6 @@
 const table_header = "first,second,ruling\n"
 const load_header = "unit,item,primary,subsidiary\n"
+const units_header = "unit,inside\n"
 
 // Returns the failure's message, or "read" if there's none.
 fn table_problem(text: Str) -> Text {
@@ -254,8 +255,61 @@ test "names that differ in a letter, a digit or a sign are told apart" {
   expect are_told_apart(first, second)
 }
 
-// A plain reader of both formats, written from README.md and NOTES.md. It takes one line at a time,
-// so it can't lose a row, and returns none for a file that has to be refused. It only knows ASCII.
+fn units_problem(text: Str) -> Text {
+  _ = read_units(text) catch e { return "{e}" }
+  "read"
+}
+
+test "a list of units is read as a spreadsheet saves it" {
+  units = read_units("\u{feff}Unit, Inside\r\n P1 ,\"Hold, aft\"\r\n,\r\n\"Hold, aft\", \r\nC2,")
+  expect units.places.map(place => (place.name, place.depth))
+    == [("Hold, aft", 0), ("P1", 1), ("C2", 0)]
+}
+
+test "a list of units needs its header, and may have nothing else" {
+  expect read_units(units_header).places.is_empty()
+  expect units_problem(each("", "C1,\n", "unit\n", "inside,unit\n", "unit,inside,note\n"))
+    == "line 1: expected the header unit,inside"
+}
+
+test "a bad row of a list is refused, with its line" {
+  (rows, problem) = each(
+    ("P1", "expected 2 cells, but found 1"),
+    ("P1,C1,C2", "expected 2 cells, but found 3"),
+    (",C1", "the unit is blank"),
+    ("-,C1", "the unit has no letter or digit"),
+    (`P1,""""`, "the unit that it's inside has no letter or digit"),
+    ("P1,\u{200b}", "the unit that it's inside has no letter or digit"),
+    ("P1,\"\nP2,\"", "the unit that it's inside has a line break or another control character"),
+    ("Inside,Unit", "this is a second header, but a file may only have one"),
+    ("c 1,", `"c 1" and "C1" are too alike: spell them the same, or rename one`),
+    ("C1,", `"C1" is listed twice`),
+    ("P1,C9", `"C9" isn't listed as a unit`),
+    ("P1,c2\nC2,", `"c2" isn't listed as a unit`),
+    ("P1,P2\nP2,P1", `"P1" is inside itself`),
+  )
+  expect units_problem("{units_header}C1,\n\n{rows}\n") == "line 4: {problem}"
+}
+
+test "with a list, a load is refused at its first row whose unit isn't listed" {
+  units = read_units("{units_header}C1,\nP1,C1\n")
+  good = "P1,fuel,gas,\nC1,jar,acid,gas\n"
+  expect read_load_in("{load_header}{good}", units) == read_load("{load_header}{good}")
+  (unit, before) = (each("P01", "p1"), each("", good))
+  _ = read_load_in(
+    "{load_header}{before}{unit},a,gas,\nP1,b,gas,\n{unit},c,gas,\n",
+    units,
+  ) catch e {
+    expect "{e}" == "line {2 + before.count("\n")}: \"{unit}\" isn't listed as a unit"
+    return
+  }
+
+  panic("the load was accepted")
+}
+
+// A plain reader of the three formats, written from README.md and NOTES.md. It takes one line at a
+// time, so it can't lose a row, and returns none for a file that has to be refused. It only knows
+// ASCII.
 
 type Quoting = at_start | plain | quoted | after_quote
 
@@ -348,7 +402,24 @@ fn plain_load(text: Str) -> Load? {
   load
 }
 
+fn plain_units(text: Str) -> Units? {
+  var listed = List<Unit>()
+  for cells in try plain_rows(text, units_header) {
+    [name, inside] = cells else return none
+    if not is_plain_name(name) { return none }
+    listed.push(if inside == "" { Unit { name } } else { Unit { name, inside } })
+  }
+
+  if has_look_alikes(listed.map(unit => unit.name)) { return none }
+  Units.of(listed) catch _ { return none }
+}
+
 fn expect_plain_reading(text: Str) {
+  match plain_units(text) {
+    some(units) => expect read_units(text).places == units.places
+    none => expect read_units(text) fails InvalidInput { .. }
+  }
+
   match plain_table(text) {
     some(rules) => expect read_table(text) == rules
     none => expect read_table(text) fails InvalidInput { .. }
@@ -367,13 +438,16 @@ const sample_table: Text =
 const sample_load: Text =
   "{load_header}P1,jar a,gas,\nP1,\"tin, red\",acid,toxic;gas\r\nP2,jar a,acid,\n"
 
+const sample_units: Text = "{units_header}P1,C1\nC1,\n\"tin, red\",P1\r\nP2,C1\n"
+
 test "the samples are read when they aren't damaged" {
   expect plain_table(sample_table) is not none and plain_load(sample_load) is not none
-  expect_plain_reading(each(sample_table, sample_load))
+  expect plain_units(sample_units) is not none
+  expect_plain_reading(each(sample_table, sample_load, sample_units))
 }
 
 test "whichever byte is changed, added or lost, a file is read as the plain reader reads it" {
-  text = each(sample_table, sample_load)
+  text = each(sample_table, sample_load, sample_units)
   at = each(0..text.size)
   expect_plain_reading(text[..at])
   expect_plain_reading("{text[..at]}{text[at + 1..]}")
@@ -384,7 +458,7 @@ test "whichever byte is changed, added or lost, a file is read as the plain read
 }
 
 test "wherever two stray quotes fall, a file is read as the plain reader reads it" {
-  text = each(sample_table, sample_load)
+  text = each(sample_table, sample_load, sample_units)
   from = each(0..text.size)
   for to in from..=text.size {
     expect_plain_reading("{text[..from]}\"{text[from..to]}\"{text[to..]}")
