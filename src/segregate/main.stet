@@ -1,10 +1,10 @@
-// segregate TABLE LOAD
+// segregate [--units UNITS] TABLE LOAD
 //
 // Prints a verdict for each unit of a load.
 import cli
 import formats
 import io
-import segregation { Hazard, Verdict }
+import segregation { Hazard, NestedHazard, NestedVerdict, Verdict }
 import system
 
 const exit_refused: u8 = 1
@@ -14,11 +14,16 @@ const exit_output_lost: u8 = 3
 // Checks whether dangerous goods may share their units. Exits with 0 if every unit passes, 1 if any
 // is refused, 2 for bad input and 3 if the output was lost.
 data Options {
-  table_file: cli.File,  // CSV with the header first,second,ruling
-  load_file: cli.File,   // CSV with the header unit,item,primary,subsidiary
+  table_file: cli.File,   // CSV with the header first,second,ruling
+  load_file: cli.File,    // CSV with the header unit,item,primary,subsidiary
+  units_file: cli.File?,  // CSV with the header unit,inside: every unit, and what it's inside
 }
 
-Options is cli.Cli { table_file as "TABLE", load_file as "LOAD" }
+Options is cli.Cli {
+  table_file as "TABLE"
+  load_file as "LOAD"
+  units_file as "--units UNITS"
+}
 
 data BadInput { message: Text }
 
@@ -49,8 +54,23 @@ fn main() -> u8 {
     cli.read failed _ or segregation.check called
   }
 
-  options = cli.read<Options>("segregate") catch e { return cli.report(e) }
+  // With two lists, one would be ignored, and a clash in its containers with it.
+  options = cli.read<Options>("segregate", reject_repeats: true) catch e { return cli.report(e) }
   rules = read_file(options.table_file.path(), formats.read_table) catch e { return e.report() }
+  if options.units_file is some(units_file) {
+    units = read_file(units_file.path(), formats.read_units) catch e { return e.report() }
+    load = read_file(options.load_file.path(), text => formats.read_load_in(text, units)) catch e {
+      return e.report()
+    }
+
+    verdicts = segregation.check_nested(rules, units, load) catch _ {
+      panic("the reader refuses a unit that isn't listed")
+    }
+
+    print_nested_report(verdicts) catch e { return io.report(exit_output_lost, "segregate: {e}") }
+    return if verdicts.all(verdict => verdict.passes()) { 0 } else { exit_refused }
+  }
+
   load = read_file(options.load_file.path(), formats.read_load) catch e { return e.report() }
   verdicts = segregation.check(rules, load)
   print_report(verdicts) catch e { return io.report(exit_output_lost, "segregate: {e}") }
@@ -76,9 +96,37 @@ fn print_report(verdicts: [Verdict]) {
       }
     }
 
-    refused = verdicts.count(verdict => not verdict.passes())
-    add("{verdicts.size.with_noun("unit", "units")} checked, {refused.with_commas()} refused\n")
+    add(last_line(verdicts.size, verdicts.count(verdict => not verdict.passes())))
   })
 }
 
 fn describe(hazard: Hazard) -> Text { "{hazard.item} ({hazard.class})" }
+
+fn print_nested_report(verdicts: [NestedVerdict]) {
+  io.with_stdout(add => {
+    for verdict in verdicts {
+      indent = "  ".repeat(verdict.depth)
+      add("{indent}{verdict.unit}: {outcome(verdict)}\n")
+      for refusal in verdict.refusals {
+        first = describe_in(verdict.unit, refusal.first)
+        second = describe_in(verdict.unit, refusal.second)
+        add("{indent}  {refusal.reason.name}: {first} with {second}\n")
+      }
+    }
+
+    add(last_line(verdicts.size, verdicts.count(verdict => not verdict.passes())))
+  })
+}
+
+fn outcome(verdict: NestedVerdict) -> Str {
+  if not verdict.passes() { "REFUSED" } else if verdict.has_items { "ok" } else { "ok (empty)" }
+}
+
+fn describe_in(reported_unit: Str, hazard: NestedHazard) -> Text {
+  described = describe(Hazard { item: hazard.item, class: hazard.class })
+  if hazard.unit == reported_unit { described } else { "{described} in {hazard.unit}" }
+}
+
+fn last_line(checked: Int, refused: Int) -> Text {
+  "{checked.with_noun("unit", "units")} checked, {refused.with_commas()} refused\n"
+}

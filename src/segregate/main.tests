@@ -189,3 +189,132 @@ test "generated files get the model's report and exit code" (
     }
   })
 }
+
+// With a list of units.
+
+const freight_rules = """
+  first,second,ruling
+  flammable,flammable,allowed
+  flammable,toxic,allowed
+  flammable,oxidizer,forbidden
+  oxidizer,toxic,allowed
+  """
+
+// Runs the command with the table above, on these rows, which have " / " between them.
+fn expect_nested(units: Str, load: Str, expected: CommandResult, option: Str = "--units units") {
+  scenarios.run(main, autostart: false, files: [("table", freight_rules)], () => {
+    write_file("units", "unit,inside\n{units.replace(" / ", "\n")}")
+    write_file("load", "unit,item,primary,subsidiary\n{load.replace(" / ", "\n")}")
+    expect run_command("table load {option}") == expected
+  })
+}
+
+fn reported(exit_code: u8, report: Str) -> CommandResult {
+  CommandResult { exit_code, stdout: "{report}\n" }
+}
+
+fn rejected(message: Str) -> CommandResult {
+  CommandResult { exit_code: 2, stderr: "segregate: {message}\n" }
+}
+
+const two_pallets = "C1, / P1,C1 / P2,C1"
+const fuel_and_bleach = "P1,fuel,flammable, / P2,bleach,oxidizer,"
+const both_pallets_pass = "P1: ok\nP2: ok\n2 units checked, 0 refused"
+
+test "two pallets that share a container are checked together" with scenarios {
+  expect_nested(two_pallets, fuel_and_bleach, reported(1, """
+    C1: REFUSED
+      forbidden: fuel (flammable) in P1 with bleach (oxidizer) in P2
+      P1: ok
+      P2: ok
+    3 units checked, 1 refused
+    """))
+}
+
+test "without the option, two pallets aren't checked together" with scenarios {
+  load = each(fuel_and_bleach, "P1,bait,toxic, / P2,bait,toxic,")
+  expect_nested(two_pallets, load, reported(0, both_pallets_pass), option: "")
+}
+
+test "pallets that travel apart pass, and an empty unit says so" with scenarios {
+  expect_nested("P2,C2 / C2, / C1, / P3,C1 / Box,P3 / P1,C1", fuel_and_bleach, reported(0, """
+    C2: ok
+      P2: ok
+    C1: ok
+      P3: ok (empty)
+        Box: ok (empty)
+      P1: ok
+    6 units checked, 0 refused
+    """))
+}
+
+test "a clash within one pallet is listed once" with scenarios {
+  load = "P1,fuel,flammable, / P2,bait,toxic, / P1,bleach,oxidizer,"
+  expect_nested(two_pallets, load, reported(1, """
+    C1: REFUSED
+      P1: REFUSED
+        forbidden: fuel (flammable) with bleach (oxidizer)
+      P2: ok
+    3 units checked, 2 refused
+    """))
+}
+
+test "three levels are checked, with loose items first" with scenarios {
+  load = "Box,etchant,toxic,oxidizer / P1,fuel,flammable, / P2,paint,flammable, / C1,bait,toxic,"
+  expect_nested("C1, / P2,C1 / P1,C1 / Box,P1", load, reported(1, """
+    C1: REFUSED
+      unlisted: bait (toxic) with etchant (toxic) in Box
+      forbidden: paint (flammable) in P2 with etchant (oxidizer) in Box
+      P2: ok
+      P1: REFUSED
+        forbidden: fuel (flammable) with etchant (oxidizer) in Box
+        Box: ok
+    4 units checked, 2 refused
+    """))
+}
+
+test "items that share a name are checked against each other" with scenarios {
+  expect_nested(two_pallets, "P1,bait,toxic, / P2,bait,toxic,", reported(1, """
+    C1: REFUSED
+      unlisted: bait (toxic) in P1 with bait (toxic) in P2
+      P1: ok
+      P2: ok
+    3 units checked, 1 refused
+    """))
+}
+
+test "a bad list, or a load that doesn't keep to it, gives no verdicts" with scenarios {
+  fuel = "P1,fuel,flammable,"
+  (units, load, message) = each(
+    (
+      two_pallets,
+      "P1,bait,toxic, / P1,bait,toxic,",
+      `load: line 3: there's already an item called "bait"`,
+    ),
+    (
+      "C1, / P1,C1",
+      "P1,fuel,flammable, / P01,bleach,oxidizer,",
+      `load: line 3: "P01" isn't listed as a unit`,
+    ),
+    ("", fuel, `load: line 2: "P1" isn't listed as a unit`),
+    ("C1, / P1,C1 / P1,C1", fuel, `units: line 4: "P1" is listed twice`),
+    ("C1, / P1,C9", fuel, `units: line 3: "C9" isn't listed as a unit`),
+    ("P1,C1 / C1,C2 / C2,C1", fuel, `units: line 3: "C1" is inside itself`),
+    ("P1, / C1,C1", fuel, `units: line 3: "C1" is inside itself`),
+  )
+  expect_nested(units, load, rejected(message))
+}
+
+test "a list that can't be read isn't taken for no list" with scenarios {
+  expect_nested(
+    two_pallets,
+    fuel_and_bleach,
+    rejected("missing: no such file or folder"),
+    option: "--units missing",
+  )
+}
+
+test "a second list doesn't replace the first" with scenarios {
+  expected = rejected("--units was given twice (see --help)")
+  expect_nested(two_pallets, fuel_and_bleach, expected, option: "--units units --units units")
+}
