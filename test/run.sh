@@ -4,7 +4,7 @@ set -eu
 
 work=$(mktemp -d)
 trap 'rm -r "$work"' EXIT
-cp examples/table.csv examples/load.csv "$work"
+cp examples/table.csv examples/load.csv examples/units.csv "$work"
 cd "$work"
 
 # Runs the command, saves what it prints in the files out and err, and checks its exit code.
@@ -30,14 +30,36 @@ Pallet 3: REFUSED
 3 units checked, 2 refused
 END
 
+expect_exit 1 --units units.csv table.csv load.csv
+diff - out <<'END'
+Container A: REFUSED
+  unlisted: paint (flammable) in Pallet 1 with etchant (corrosive) in Pallet 2
+  forbidden: paint (flammable) in Pallet 1 with etchant (oxidizer) in Pallet 2
+  unlisted: thinner (flammable) in Pallet 1 with etchant (corrosive) in Pallet 2
+  forbidden: thinner (flammable) in Pallet 1 with etchant (oxidizer) in Pallet 2
+  unlisted: thinner (toxic) in Pallet 1 with etchant (oxidizer) in Pallet 2
+  unlisted: thinner (toxic) in Pallet 1 with etchant (toxic) in Pallet 2
+  Pallet 1: ok
+  Pallet 2: REFUSED
+    unlisted: fuel (flammable) with etchant (corrosive)
+    forbidden: fuel (flammable) with etchant (oxidizer)
+Container B: REFUSED
+  Pallet 3: REFUSED
+    unlisted: pesticide (toxic) with herbicide (toxic)
+  Pallet 4: ok (empty)
+6 units checked, 4 refused
+END
+
 expect_exit 2 table.csv
 expect_exit 2 table.csv missing.csv
 
 # A report that can't be written mustn't look like a verdict.
 if [ -w /dev/full ]; then
-  code=0
-  "$PROGRAM" table.csv load.csv > /dev/full 2> err || code=$?
-  [ "$code" = 3 ] || { echo "a full disk gave exit code $code"; exit 1; }
+  for option in "" --units=units.csv; do
+    code=0
+    "$PROGRAM" $option table.csv load.csv > /dev/full 2> err || code=$?
+    [ "$code" = 3 ] || { echo "a full disk gave exit code $code"; exit 1; }
+  done
 fi
 
 # Prints a load of $1 flammable items, which are dealt out to $2 units.
@@ -57,3 +79,23 @@ expect_exit 0 table.csv many.csv
 expect_exit 1 table.csv crowded.csv
 [ "$(grep -c '^  forbidden: item [0-9]* (flammable) with bleach (oxidizer)$' out)" = 3000 ]
 [ "$(wc -l < out)" -eq 3002 ]
+
+# The 10,000 units of the large load stand in pairs in containers, which are listed last.
+awk 'BEGIN {
+  print "unit,inside"
+  for (i = 0; i < 10000; i++) print "U" i ",C" (i % 5000)
+  for (i = 0; i < 5000; i++) print "C" i ","
+}' > pairs.csv
+expect_exit 0 --units pairs.csv table.csv many.csv
+[ "$(tail -n 1 out)" = "15,000 units checked, 0 refused" ]
+
+# Each of 3,000 units holds an item and the next unit, and the innermost also holds the bleach.
+awk 'BEGIN {
+  print "unit,inside\nU0,"
+  for (i = 1; i < 3000; i++) print "U" i ",U" (i - 1)
+}' > chain.csv
+{ flammables 3000 3000; echo "U2999,bleach,toxic,oxidizer"; } > deep.csv
+expect_exit 1 --units chain.csv table.csv deep.csv
+[ "$(grep -c '^ *forbidden: item [0-9]* (flammable) with bleach (oxidizer) in U2999$' out)" = 2999 ]
+[ "$(tail -n 1 out)" = "3,000 units checked, 3,000 refused" ]
+[ "$(wc -l < out)" -eq 6001 ]

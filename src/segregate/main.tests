@@ -318,3 +318,122 @@ test "a second list doesn't replace the first" with scenarios {
   expected = rejected("--units was given twice (see --help)")
   expect_nested(two_pallets, fuel_and_bleach, expected, option: "--units units --units units")
 }
+
+// A generated unit can only be inside one that was drawn before it, so there's no loop. `rank`
+// gives its place in the list.
+data Crate { inside: u8?, rank: u8 }
+type Crates = List<Crate> where 1 <= it.size <= 8
+data Packed { crate: u8, primary: Class, subsidiary: Subsidiary }
+type SmallCargo = List<Packed> where it.size <= 10
+
+// A unit's number is its index in `holders`, and an item's is its row's index in the load.
+data Shipment { rules: List<Rule>, holders: List<Int?>, listed: List<Int>, cargo: List<Packed> }
+
+fn Shipment.of(rules: [Rule], crates: [Crate], cargo: [Packed]) -> Shipment {
+  var consistent = List<Rule>()
+  for rule in rules {
+    if not rule.contradicts(consistent) { consistent.push(rule) }
+  }
+
+  Shipment {
+    rules: consistent,
+    holders: List.filled_by(crates.size, i => if i == 0 {
+      none
+    } else {
+      crates[i].inside.map(n => Int(n) % i)
+    }),
+    listed: List.filled_by(crates.size, i => i).sorted_by(i => crates[i].rank),
+    cargo,
+  }
+}
+
+fn Shipment.unit_of(self, item: Int) -> Int { Int(@cargo[item].crate) % @holders.size }
+
+fn Shipment.loose_in(self, unit: Int) -> List<Int> {
+  List.filled_by(@cargo.size, item => item).filter(item => @unit_of(item) == unit)
+}
+
+// Each unit numbers its own items, so the same names stand in many.
+fn Shipment.name_of(self, item: Int) -> Text {
+  item_name(@loose_in(@unit_of(item)).count(other => other < item))
+}
+
+fn Shipment.units_file(self, style: Style) -> Text {
+  rows = @listed.map(unit => style.row(["U{unit}", @holders[unit].map(n => "U{n}") else ""]))
+  "{style.start}{style.row(["unit", "inside"])}{rows.join("")}"
+}
+
+fn Shipment.load_file(self, style: Style) -> Text {
+  var text = "{style.start}{style.row(["unit", "item", "primary", "subsidiary"])}"
+  for item, x in @cargo {
+    subsidiary = x.subsidiary.map(class => class.label).join(";")
+    text.add(style.row(["U{@unit_of(item)}", @name_of(item), x.primary.label, subsidiary]))
+  }
+
+  text
+}
+
+// The rest is the report, from the ticket's words.
+
+fn Shipment.directly_in(self, unit: Int?) -> List<Int> {
+  @listed.filter(inner => @holders[inner] == unit)
+}
+
+fn Shipment.items_in(self, unit: Int) -> List<Int> {
+  @loose_in(unit) + @directly_in(unit).flat_map(inner => @items_in(inner))
+}
+
+fn Shipment.mention(self, item: Int, class: Class, unit: Int) -> Text {
+  place = if @unit_of(item) == unit { "" } else { " in U{@unit_of(item)}" }
+  "{@name_of(item)} ({class.label}){place}"
+}
+
+fn Shipment.clashes(self, x: Int, y: Int, unit: Int) -> List<Text> {
+  var lines = List<Text>()
+  for a in [@cargo[x].primary] + @cargo[x].subsidiary {
+    for b in [@cargo[y].primary] + @cargo[y].subsidiary {
+      listed = @rules.filter(rule => rule.covers(a, b))
+      pair = "{@mention(x, a, unit)} with {@mention(y, b, unit)}"
+      if listed.is_empty() { lines.push_unique("unlisted: {pair}") }
+      if listed.any(rule => not rule.is_allowed) { lines.push_unique("forbidden: {pair}") }
+    }
+  }
+
+  lines
+}
+
+fn Shipment.report_on(self, unit: Int) -> List<Text> {
+  items = @items_in(unit)
+  inner_items = @directly_in(unit).map(inner => @items_in(inner))
+  var word = if items.is_empty() { "ok (empty)" } else { "ok" }, below = List<Text>()
+  for i, x in items {
+    for y in items[i + 1..] {
+      lines = @clashes(x, y, unit)
+      if not lines.is_empty() { word = "REFUSED" }
+      if not inner_items.any(inner => inner.has(x) and inner.has(y)) { below.append(lines) }
+    }
+  }
+
+  for inner in @directly_in(unit) { below.append(@report_on(inner)) }
+  ["U{unit}: {word}"] + below.map(line => "  {line}")
+}
+
+test "generated units inside units get the model's report and exit code" (
+  rules: List<Rule>,
+  crates: Crates,
+  cargo: SmallCargo,
+  style: Style,
+) with scenarios {
+  shipment = Shipment.of(rules, crates, cargo)
+  lines = shipment.directly_in(none).flat_map(unit => shipment.report_on(unit))
+  refused = lines.count(line => line.ends_with("REFUSED"))
+  total =
+    "{crates.size} {if crates.size == 1 { "unit" } else { "units" }} checked, {refused} refused"
+  scenarios.run(main, autostart: false, () => {
+    write_file("table", table_file(shipment.rules, style))
+    write_file("units", shipment.units_file(style))
+    write_file("load", shipment.load_file(style))
+    expect run_command("--units units table load")
+      == reported(if refused == 0 { 0 } else { 1 }, "{lines.join("\n")}\n{total}")
+  })
+}
