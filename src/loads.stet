@@ -45,6 +45,8 @@ pub type Load { pub readonly units: Map<Text, List<Item>>, item_names: Set<(Text
     @item_names.has((unit, name)) == has_item_called(@units, unit, name)
   }
 
+  claim every _, items in @units { not items.is_empty() }
+
   // Within a unit, a name belongs to one item.
   claim every _, items in @units { items.all_distinct(item => item.name) }
 
@@ -78,6 +80,8 @@ pub fn Load.add(edit self, unit: Str, take item: Item) fails DuplicateItem {
     @units.keys() == (old @units).keys() + if (old @units).has(unit) { [] } else { [unit] }
   }
 
-  if not @item_names.put((unit, item.name)) { fail DuplicateItem { name: item.name } }
+  key: (Text, Text) = (unit, item.name)
+  if @item_names.has(key) { fail DuplicateItem { name: item.name } }
+  @item_names.put(key)
   @units.get_or_insert(unit, []).push(item)
 }
