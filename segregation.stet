@@ -2,11 +2,11 @@
 
 pub module
 
-part src/nested_check
+part src/nested_check, src/proofs/nested_check
 
 import ./src/compatibility
 import ./src/loads
-import ./src/nesting
+import ./src/nesting { holds, innermost_of }
 
 pub type Place = nesting.Place
 
