@@ -6,6 +6,7 @@ import csv
 import unicode
 import ./segregation { Item, Load, Ruling, Table, Unit, Units, UnlistedUnit }
 import ./src/loads
+import ./src/nesting
 import ./src/spellings { Spellings }
 
 const table_columns = ["first", "second", "ruling"]
@@ -55,17 +56,24 @@ pub fn read_load(text: Str) -> Load fails InvalidInput {
 // Reads a load as `read_load` does, but fails at a row whose unit isn't one of these.
 pub fn read_load_in(text: Str, units: Units) -> Load fails InvalidInput {
   claim if succeeds { is_load_of(read_rows(text, load_columns), result) }
+  claim if succeeds {
+    every unit, _ in result.units { units.has(unit) }
+  }
 
   read_items(text, unit => units.has(unit))
 }
 
 fn read_items(text: Str, is_listed: pure fn(Str) -> Bool) -> Load fails InvalidInput {
   claim if succeeds { is_load_of(read_rows(text, load_columns), result) }
+  claim if succeeds {
+    every unit, _ in result.units { is_listed(unit) }
+  }
 
   rows = read_rows(text, load_columns)
   var load = Load.new(), units = Spellings.new()
   for i, row in rows {
     invariant is_load_of(rows[..i], load)
+    invariant every unit, _ in load.units { is_listed(unit) }
 
     [unit, name, primary, others] = row.cells else panic("a row has a cell for each column")
     row.check_name("the unit", unit)
@@ -84,9 +92,15 @@ fn read_items(text: Str, is_listed: pure fn(Str) -> Bool) -> Load fails InvalidI
 // Reads CSV with the columns unit and inside. The last is empty, or names the unit that directly
 // holds this one.
 pub fn read_units(text: Str) -> Units fails InvalidInput {
+  claim if succeeds {
+    nesting.are_places_of(read_rows(text, units_columns).map(row => row.as_unit()), result.places)
+  }
+
   rows = read_rows(text, units_columns)
   var listed = List<Unit>(), names = Spellings.new()
-  for row in rows {
+  for i, row in rows {
+    invariant listed == rows[..i].map(done => done.as_unit())
+
     [name, inside] = row.cells else panic("a row has a cell for each column")
     row.check_name("the unit", name)
     names.add(name) catch e { fail row.invalid("{e}") }
@@ -245,6 +259,10 @@ spec fn are_items_of(rows: [Row], items: [Item]) -> Bool {
 spec fn Row.describes(self, item: Item) -> Bool {
   [_, name, primary, others] = @cells else return false
   item.name == name and item.primary == primary and are_classes_in(others, item.subsidiary)
+}
+
+spec fn Row.as_unit(self) -> Unit {
+  if @cell(1) == "" { Unit { name: @cell(0) } } else { Unit { name: @cell(0), inside: @cell(1) } }
 }
 
 spec fn are_classes_in(cell: Str, classes: [Text]) -> Bool {

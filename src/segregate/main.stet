@@ -47,11 +47,40 @@ fn main() -> u8 {
     }
   }
 
-  // Bad input gets no verdicts, and any other input is checked.
-  claim if read_file failed _ or formats.read_table failed _ or formats.read_load failed _ {
-    result == 2 and print_report never called
+  // The same holds with a list of units.
+  claim before segregation.check_nested(checked_rules, checked_units, checked_load) {
+    (any formats.read_table(_) returned rules { identical(rules, checked_rules) })
+      and (any formats.read_units(_) returned units { identical(units, checked_units) })
+      and any formats.read_load_in(_, _) returned load { identical(load, checked_load) }
+  }
+
+  claim before print_nested_report(printed) {
+    any segregation.check_nested(_, _, _) returned verdicts { printed == verdicts }
+  }
+
+  claim every segregation.check_nested(_, _, _) returned verdicts {
+    if print_nested_report returned _ {
+      result == if every verdict in verdicts { not verdict.has_clash } { 0 } else { 1 }
+    } else {
+      result == 3
+    }
+  }
+
+  // Bad input gets no verdicts, and any other input is checked, against the list if there is one.
+  claim if read_file failed _
+      or formats.read_table failed _
+      or formats.read_load failed _
+      or formats.read_units failed _
+      or formats.read_load_in failed _ {
+    result == 2 and print_report never called and print_nested_report never called
   } else {
-    cli.read failed _ or segregation.check called
+    cli.read failed _ or any cli.read<Options> returned given {
+      if given.units_file is none {
+        segregation.check called
+      } else {
+        segregation.check_nested returned _ and segregation.check never called
+      }
+    }
   }
 
   // With two lists, one would be ignored, and a clash in its containers with it.
@@ -64,6 +93,8 @@ fn main() -> u8 {
     }
 
     verdicts = segregation.check_nested(rules, units, load) catch _ {
+      // No input leads here.
+      prove false
       panic("the reader refuses a unit that isn't listed")
     }
 
