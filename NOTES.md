@@ -41,6 +41,7 @@ None.
 - A list of units is bad if it has a unit twice (reported at the second row), an `inside` that isn't
   listed, or a unit that's inside itself (at the first row that's part of any loop). They're looked for
   in that order. With a list, a row of the load is bad if its unit isn't listed, in just that spelling.
+- Giving `--units` twice is an error, since one of the lists would be ignored.
 - A file needn't show that it's complete, so one that's cut off after a row is checked as it stands.
 - A table with only its header lists no pairs, and a list with only its header has no units. A load with
   only its header has no items, and exits with 0. A file with no header is an error, and so is one that

@@ -22,7 +22,7 @@ That prints:
 It exits with 0 if every unit passes, 1 if any is refused, 2 for bad input and 3 if the report
 couldn't be written.
 
-Both files are UTF-8 CSV, with exactly the headers below. Each row of the table covers a pair in both
+The files are UTF-8 CSV, with exactly the headers below. Each row of the table covers a pair in both
 orders. **A table that both allows and forbids a pair is rejected.**
 
     first,second,ruling
@@ -37,7 +37,32 @@ may share a name, unless they're assigned to the same unit.
     Pallet 2,etchant,corrosive,oxidizer;toxic
 
 **Spell each unit the same way on every row.** `P1` beside `p 1` is rejected as a likely slip, but `P1`
-and `P01` are two units, whose items aren't checked against each other.
+and `P01` are two units, whose items aren't checked against each other. A list of the units catches that.
+
+### Units inside units
+
+`--units` names a file that has a row for each unit, in any order. `inside` is blank, or names the unit
+that directly holds this one. Units nest to any depth, and any of them may hold loose items too.
+
+    unit,inside
+    C1,
+    P1,C1
+    P2,C1
+    P3,C1
+
+With fuel on `P1` and bleach on `P2`, `tmp/segregate --units units.csv table.csv load.csv` prints:
+
+    C1: REFUSED
+      forbidden: fuel (flammable) in P1 with bleach (oxidizer) in P2
+      P1: ok
+      P2: ok
+      P3: ok (empty)
+    4 units checked, 1 refused
+
+A unit is refused if any two items inside it clash, at any depth. Each clash is listed once, under the
+innermost unit that holds both items. It's bad input if a unit is listed twice or is inside itself, or
+if an `inside` or a row of the load names a unit that isn't listed. examples/units.csv is a list for the
+example's load.
 
 [NOTES.md](NOTES.md) has the finer rules.
 
@@ -62,9 +87,16 @@ A verdict's `refusals` each give two items, their classes and a reason, as
 items. To read the CSV formats, import `freight/segregation/formats`, and call `read_table` and
 `read_load`.
 
+For units inside units, build the list with `Units.of`, and call `check_nested(rules, units, load)`, as
+[examples/containers.stet](examples/containers.stet) shows. They fail with `BadUnitList` and
+`UnlistedUnit`. Each item in a refusal has its `unit`. **Ask a verdict whether it `passes()`,** since a
+container whose only clash is within one pallet has no refusals of its own. `formats.read_units` reads a
+list, and `read_load_in(text, units)` reads a load and gives the line of a unit that isn't listed.
+
 A million items in units of 20 take about 2 seconds and 500 MB. The time for one unit grows with the
 square of its items, to about 5 seconds for 10,000. Refusals are held in memory, at about 150 bytes
-each, so 10,000 items that all clash in one unit take 8 GB.
+each, so 10,000 items that all clash in one unit take 8 GB. With a list, the time grows with the square
+of all the items inside an outermost unit. A million items in containers of 400 take about 6 seconds.
 
 ## What's proved, and what's tested
 
@@ -86,29 +118,45 @@ so they don't show that two different names really mean two different units or c
   exactly when it contradicts an earlier ruling. A pair that has ever been added as forbidden stays
   forbidden, even if that call failed and you carried on.
 
+**Proved of units inside units:**
+- A list that's accepted has each of its units once, inside the unit that it names, and no others. None
+  is inside itself, and each is followed by all that's inside it.
+- The check fails exactly when the load has a unit that isn't listed. Otherwise each listed unit gets one
+  verdict, in that order, with its depth.
+- A unit passes exactly when the table allows every hazard of each item inside it, at any depth, with
+  every hazard of each other one. It's marked as empty exactly when there's no such item.
+- A unit's refusals are just the clashes for which it's the innermost unit that holds both items, each
+  once, with the right items, units, classes and reason. They follow the order of the items' units, then
+  the load's order, and then that of the classes.
+
 **Proved of a file that's accepted:**
 - It has the right header, and each row has a cell for each column. No row that the CSV has is skipped,
   apart from blank ones.
 - The table has every row's ruling, and no pair that isn't in a row.
 - The load has one item for each row and no others, in the rows' order, each with its row's unit, name
-  and classes.
+  and classes. If it was read with a list, each of its units is listed.
+- The list has one unit for each row and no others, each inside the unit that its row names.
 
 Those speak of names once the spaces around them are trimmed. The trimming is only tested.
 
 **Proved of the command, once its arguments are accepted:**
-It checks the table and the load that the readers returned, and hands those
-verdicts to the code that prints the report. Once that has succeeded, it exits with 0 if every unit
-passes, and otherwise with 1. If the printing fails, it exits with 3. If a file can't be read or is
-rejected, it exits with 2, and prints no report.
+It checks the table and the load that the readers returned, with the list if `--units` was given, and
+hands those verdicts to the code that prints the report. Once that has succeeded, it exits with 0 if
+every unit passes, and otherwise with 1. If the printing fails, it exits with 3. If a file can't be read
+or is rejected, it exits with 2, and prints no report.
 
 **Only tested:**
-- That a good file is accepted. Both readers are compared with a plain one, on a sample with each
+- That a good file is accepted. The readers are compared with a plain one, on a sample with each
   one-byte change in ASCII, and with each pair of stray quotes.
+- That a good list is accepted, which entry a bad one's failure names, and that the outermost units,
+  and those directly inside each unit, keep the list's order. Every way to nest five units is compared
+  with a plain version.
 - That a file is rejected if it repeats its header, if stray quotes have swallowed a row, or if a name
   is unprintable or has no letter or digit.
-- That a file is rejected if two of a load's units, or two of a table's classes, differ only in case,
-  spaces, invisible characters, the style of a dash or a quote, or Unicode form. Other look-alikes, such
-  as a Latin and a Cyrillic letter, aren't caught, and nothing that's built in code is checked for this.
+- That a file is rejected if two units of a load or a list, or two of a table's classes, differ only in
+  case, spaces, invisible characters, the style of a dash or a quote, or Unicode form. Other look-alikes,
+  such as a Latin and a Cyrillic letter, aren't caught, and nothing that's built in code is checked for
+  this.
 - The wording and the line number of each error.
 - The command's arguments, its opening of the right files, and the text of its report. The whole report
-  and the exit code are compared with a model's, on generated files.
+  and the exit code are compared with a model's, on generated files, with and without a list.
