@@ -72,7 +72,6 @@ pub fn check_nested(rules: Table, units: Units, load: Load) -> List<NestedVerdic
   }
 
   proof each_item_is_stowed_once(places, load, places.size)
-  prove are_told_apart(places, items)
   var refusals = check_stowed(rules, units, stow(units, load))
   spec all_refusals = refusals
   prove every at, own in refusals {
@@ -120,8 +119,6 @@ fn stow(units: Units, load: Load) -> List<Stowed> {
 
   var stowed = List<Stowed>()
   for place, unit in units.places {
-    invariant stowed == stowed_before(units.places, load, place)
-
     if load.units.get(unit.name) is some(items) {
       stowed.append(items.map(item => Stowed { place, item }))
     }

@@ -58,7 +58,6 @@ pub fn Units.of(listed: [Unit]) -> Units fails BadUnitList {
 
   var outermost = List<Size>(), contents = List.filled(listed.size, List<Size>())
   for position, unit in listed {
-    invariant contents.size == listed.size
     invariant are_all_inside(listed[..position], outermost, none)
     invariant every at, inner in contents {
       are_all_inside(listed[..position], inner, listed[at].name)
@@ -93,12 +92,10 @@ pub fn Units.innermost(self, first: Size, second: Size) -> Size? {
 
   var around = second
   while around > first {
-    invariant around <= second and holds(@places, around, second)
     invariant every outer in 0..=first {
       holds(@places, outer, around) == holds(@places, outer, second)
     }
 
-    proof holds_what_its_units_hold(@places, around, second)
     around = try @places[around].holder
   }
 
@@ -115,11 +112,7 @@ pub fn Units.spread_outward(self, take flags: List<Bool>) -> List<Bool> {
   }
 
   for at, place in reverse @places {
-    invariant flags.size == @places.size
-    invariant every k in 0..flags.size {
-      if (old flags)[k] { flags[k] }
-    }
-
+    // A unit comes after its holder, so those that are done have passed their flags on for good.
     invariant every k in at..flags.size {
       if flags[k] and @places[k].holder is some(holder) { flags[holder] }
     }

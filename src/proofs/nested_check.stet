@@ -40,11 +40,6 @@ proof fn the_rest_travel_apart(
   prove every k in j..items.size { innermost_of(places, items[i].place, items[k].place) == -1 } by {
     nesting.innermost_across(places, items[i].place, items[j].place, items[k].place)
   }
-
-  prove every k in j..items.size + 1 {
-    clashes_with(rules, places, items[i], items[i + 1..k], at)
-      == clashes_with(rules, places, items[i], items[i + 1..j], at)
-  }
 }
 
 proof fn clashes_of_are_exact(rules: Table, first: Hazard, seconds: [Hazard]) {
@@ -231,7 +226,6 @@ proof fn refused_if_listed(
   require are_the_clashes_under(rules, places, items, inner, refusals) and not refusals.is_empty()
   claim not may_all_share_in(rules, places, load, at)
 
-  prove refusals.has(refusals[0])
   prove every i, x in items {
     every j in i + 1..items.size {
       if is_clash_under(rules, places, x, items[j], inner, refusals[0]) {

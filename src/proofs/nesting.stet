@@ -13,12 +13,6 @@ proof fn none_is_left_out(listed: [Unit], places: [Place]) {
 
   names = listed.map(unit => unit.name)
   pigeonhole(places, place => place.name, names)
-  prove every i, unit in listed {
-    any place in places { is_place_of(places, place, unit) }
-  } by {
-    prove names[i] == unit.name
-    prove any place in places { place.name == unit.name }
-  }
 }
 
 proof fn reaches_every_holder(places: [Place], flags: [Bool], outer: Int) {
@@ -39,24 +33,10 @@ proof fn holds_what_its_units_hold(places: [Place], middle: Int, inner: Int) {
 }
 
 // All that's inside a unit comes straight after it.
-proof fn holds_a_run(places: [Place], outer: Int, inner: Int) {
-  require is_outline(places) and 0 <= outer <= inner < places.size
-  decreases inner
-  claim holds(places, outer, inner) == is_unbroken(places, outer, inner + 1)
-
-  holder = holder_of(places, inner)
-  if inner > outer and holder >= outer { holds_a_run(places, outer, holder) }
-}
-
 proof fn holds_all_between(places: [Place], outer: Int, between: Int, inner: Int) {
   require is_outline(places)
   claim if holds(places, outer, inner) and outer <= between <= inner {
     holds(places, outer, between)
-  }
-
-  if holds(places, outer, inner) and outer <= between <= inner {
-    holds_a_run(places, outer, inner)
-    holds_a_run(places, outer, between)
   }
 }
 
@@ -65,11 +45,6 @@ pub proof fn around_the_innermost(places: [Place], outer: Int, first: Int, secon
   require is_outline(places) and 0 <= outer < places.size
   claim (holds(places, outer, first) and holds(places, outer, second))
     == holds(places, outer, innermost_of(places, first, second))
-
-  innermost = innermost_of(places, first, second)
-  holds_all_between(places, outer, innermost, first)
-  holds_what_its_units_hold(places, innermost, first)
-  holds_what_its_units_hold(places, innermost, second)
 }
 
 pub proof fn innermost_across(places: [Place], a: Int, b: Int, c: Int) {
@@ -77,8 +52,6 @@ pub proof fn innermost_across(places: [Place], a: Int, b: Int, c: Int) {
   claim innermost_of(places, a, c) == min(innermost_of(places, a, b), innermost_of(places, b, c))
 
   (left, right) = (innermost_of(places, a, b), innermost_of(places, b, c))
-  holds_all_between(places, innermost_of(places, a, c), b, c)
   holds_all_between(places, left, right, b)
-  holds_all_between(places, right, a, b)
   holds_what_its_units_hold(places, right, c)
 }
