@@ -1,7 +1,12 @@
 # Notes
 
 ## Open questions about the spec
-None.
+- **Should a `*` row give way to a row that disagrees with it?** The ticket shows `general,*,allowed`
+  beside `*,explosive,forbidden`, but doesn't say what general cargo with explosives then gets: the first
+  row allows that pair, and the second forbids it. Such a table is rejected, like any that contradicts
+  itself, and as it would be with the rows written out. So a table can't have both an allowing and a
+  forbidding `*` row, nor an exception to either, and one of those two classes still needs a row for each
+  class. Letting `forbidden` win would accept the table, but would hide a row that's wrong.
 
 ## Rules that must always hold
 1. A unit never passes if two items anywhere inside it have hazards that the table doesn't allow
@@ -15,6 +20,8 @@ None.
 6. A row or a column that can't be understood is never skipped. I get an error, and no verdicts.
 7. No item drops out of the check. If the list of units leaves its place unclear, I get an error and no
    verdicts.
+8. A `*` row never lets through a class that my table doesn't name.
+9. A table that has no `*` row lists just the pairs in its rows, as it did before there were such rows.
 
 ## Other rules
 - An item isn't checked against itself. So one that's alone passes, even if the table has never heard of
@@ -22,7 +29,13 @@ None.
 - An item's name only has to be unique among the items that are assigned to the same unit. Items that
   share a name are separate items, and are checked against each other like any two.
 - Names are compared exactly. An item whose class is `Toxic` isn't covered by a row for `toxic`, and
-  there are no wildcards or families of classes.
+  there are no families of classes.
+- In a table file, a `*` that's alone in its cell stands for each class that's in any row of the file,
+  earlier or later, including the row's other class. `5.*` is an ordinary name. A row with `*` for both
+  classes is an error, and so is a `*` in a load or a list of units.
+- A `*` row counts as if its pairs were written out in its place. So a contradiction is reported at the
+  later of the two rows, and names two real classes.
+- In code, `*` is a class like any other, and a file's `*` row doesn't cover a class that's added later.
 - A file is rejected if two units of a load or a list, or two classes of a table, differ only in case,
   spaces, invisible characters, the style of a dash or a quote, or Unicode form, since that could hide a
   clash. The Turkish ı and İ count as cases of i. Names that are given in code are taken exactly.
@@ -32,7 +45,7 @@ None.
 - In a file, spaces around a name, blank rows and a byte-order mark are ignored, and so is the case of
   the header and of a ruling.
 - In a file, each name needs a letter or a digit, of any script. So a ditto mark, a dash or a cell
-  that only looks empty is an error, even as a subsidiary class or an `inside`.
+  that only looks empty is an error, even as a subsidiary class or an `inside`. A table's `*` isn't a name.
 - In a file, no name may have a control character, and no class may have a semicolon.
   A line break in a cell is refused even at its start or end, since stray quotes, such as ditto marks,
   may have swallowed a row.
