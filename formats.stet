@@ -13,6 +13,9 @@ const table_columns = ["first", "second", "ruling"]
 const load_columns = ["unit", "item", "primary", "subsidiary"]
 const units_columns = ["unit", "inside"]
 
+// In a table, this stands for each class that the file names.
+const wildcard = "*"
+
 // The failure for a text that can't be read in full. Lines are counted from 1.
 pub data InvalidInput { line: Int, problem: Text }
 
@@ -23,26 +26,53 @@ InvalidInput is Shown {
 // A row that has one cell for each column, with no spaces around it.
 data Row { line: Int, cells: List<Text> }
 
-// Reads CSV with the columns first, second and ruling. A ruling is allowed or forbidden.
+// Reads CSV with the columns first, second and ruling. A ruling is allowed or forbidden. One of a
+// row's classes may be `*`, which stands for each class that's in any row of the text.
 pub fn read_table(text: Str) -> Table fails InvalidInput {
   claim if succeeds { is_table_of(read_rows(text, table_columns), result) }
 
   rows = read_rows(text, table_columns)
+  named = named_classes(rows)
   var rules = Table.new(), classes = Spellings.new()
   for i, row in rows {
     invariant is_table_of(rows[..i], rules)
 
     [first, second, word] = row.cells else panic("a row has a cell for each column")
-    row.check_class("the first class", first)
-    row.check_class("the second class", second)
+    if first == wildcard and second == wildcard {
+      fail row.invalid("only one of the two classes may be {wildcard}")
+    }
+
+    if first != wildcard { row.check_class("the first class", first) }
+    if second != wildcard { row.check_class("the second class", second) }
     classes.add(first) catch e { fail row.invalid("{e}") }
     classes.add(second) catch e { fail row.invalid("{e}") }
     ruling = Ruling.from_name(word.lower_ascii())
       else fail row.invalid("the ruling has to be allowed or forbidden")
-    rules.add(first, second, ruling) catch e { fail row.invalid("{e}") }
+    firsts = if first == wildcard { named[..] } else { row.cells[0..1] }
+    seconds = if second == wildcard { named[..] } else { row.cells[1..2] }
+    add_pairs(edit rules, firsts, seconds, ruling) catch e { fail row.invalid("{e}") }
   }
 
   rules
+}
+
+// Returns each class in a table's rows once, in the order that they first appear.
+fn named_classes(rows: [Row]) -> List<Text> {
+  var named = Set<Text>()
+  for row in rows {
+    [first, second, _] = row.cells else panic("a row has a cell for each column")
+    if first != wildcard { named.add(first) }
+    if second != wildcard { named.add(second) }
+  }
+
+  named.into_list()
+}
+
+// Gives a ruling to each of the first classes paired with each of the second.
+fn add_pairs(edit rules: Table, firsts: [Text], seconds: [Text], ruling: Ruling) {
+  for first in firsts {
+    for second in seconds { rules.add(first, second, ruling) }
+  }
 }
 
 // Reads CSV with the columns unit, item, primary and subsidiary. The last is empty, or has classes

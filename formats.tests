@@ -42,8 +42,64 @@ test "a bad row of a table is refused, with its line" {
       "the first class has a line break or another control character",
     ),
     ("a,\"b,allowed", "a quote isn't closed"),
+    ("*, * ,allowed", "only one of the two classes may be *"),
+    ("*,,allowed", "the second class is blank"),
+    ("a,*,*", "the ruling has to be allowed or forbidden"),
+    ("a,**,allowed", "the second class has no letter or digit"),
+    ("a,*;b,allowed", "the second class has a semicolon, but has to be a single class"),
+    ("\"*\n\",a,allowed", "the first class has a line break or another control character"),
+    ("*,X,allowed", `"X" and "x" are too alike: spell them the same, or rename one`),
   )
   expect table_problem("{table_header}x,y,allowed\n{row}\n") == "line 3: {problem}"
+}
+
+// Takes rows that have " / " between them.
+fn table_text(rows: Str) -> Text { "{table_header}{rows.replace(" / ", "\n")}" }
+
+test "a * row covers each class that's named before it, in it or after it" {
+  row = each("c,*", "*,c", "c, * ", "\"*\",c")
+  ruling = each("allowed", "forbidden")
+  written_out = "c,a,{ruling} / c,b,{ruling} / c,c,{ruling} / c,d,{ruling} / c,e,{ruling}"
+  expect read_table(table_text("a,b,allowed / {row},{ruling} / d,e,forbidden"))
+    == read_table(table_text("a,b,allowed / {written_out} / d,e,forbidden"))
+}
+
+test "a class is named even if it's only in a * row" {
+  expect read_table(table_text("a,*,allowed / *,b,allowed"))
+    == read_table(table_text("a,a,allowed / a,b,allowed / b,b,allowed"))
+}
+
+test "a * that isn't alone in its cell is part of an ordinary name" {
+  rules = read_table(table_text("5.*,gas,allowed / 5.1,acid,allowed"))
+  expect rules.ruling("5.*", "gas") == :allowed
+  expect rules.ruling("5.1", "gas") is none
+  expect rules.ruling("acid", "gas") is none
+}
+
+test "a * row that contradicts another is refused at the later one, with two real classes" {
+  (rows, first, second) = each(
+    ("general,*,allowed / *,explosive,forbidden", "general", "explosive"),
+    ("*,explosive,forbidden / general,*,allowed", "general", "explosive"),
+    ("general,*,allowed / explosive,general,forbidden", "explosive", "general"),
+    ("explosive,general,forbidden / general,*,allowed", "general", "explosive"),
+    ("*,explosive,forbidden / explosive,explosive,allowed", "explosive", "explosive"),
+    ("general,*,allowed / general,*,forbidden / -,,allowed", "general", "general"),
+  )
+  expect table_problem(table_text(rows))
+    == "line 3: \"{first}\" with \"{second}\" is both allowed and forbidden"
+}
+
+test "in code, * is a class like any other, and a class that's added later isn't covered" {
+  var rules = read_table(
+    table_text("general,*,allowed / flammable,oxidizer,forbidden / flammable,flammable,allowed")
+  )
+  expect rules.ruling("oxidizer", "general") == :allowed
+  expect rules.ruling("general", "*") is none
+  rules.add("toxic", "toxic", :allowed)
+  expect rules.ruling("general", "toxic") is none
+  rules.add("toxic", "*", :allowed)
+  expect rules.ruling("*", "toxic") == :allowed
+  expect rules.ruling("toxic", "flammable") is none
 }
 
 fn load_problem(text: Str) -> Text {
@@ -164,7 +220,10 @@ fn chars_with(property: Str) -> List<Char> {
 
 test "no sign or invisible character is taken for a name, in any cell" {
   property = each("Punctuation", "Symbol", "Modifier_Letter", "Default_Ignorable_Code_Point")
-  for c in chars_with(property) { expect (c, acceptances("{c}").has(true)) == (c, false) }
+  for c in chars_with(property) {
+    // A table's two cells may hold a *, but a load's four may not.
+    expect (c, acceptances("{c}")) == (c, [c == '*', c == '*', false, false, false, false])
+  }
 }
 
 test "a name may be in any script, and have signs in it" {
@@ -278,6 +337,8 @@ test "a bad row of a list is refused, with its line" {
     ("P1,C1,C2", "expected 2 cells, but found 3"),
     (",C1", "the unit is blank"),
     ("-,C1", "the unit has no letter or digit"),
+    ("*,C1", "the unit has no letter or digit"),
+    ("P1,*", "the unit that it's inside has no letter or digit"),
     (`P1,""""`, "the unit that it's inside has no letter or digit"),
     ("P1,\u{200b}", "the unit that it's inside has no letter or digit"),
     ("P1,\"\nP2,\"", "the unit that it's inside has a line break or another control character"),
@@ -371,8 +432,10 @@ fn has_look_alikes(names: [Text]) -> Bool {
 }
 
 fn plain_table(text: Str) -> Table? {
-  var rules = Table.new(), classes = List<Text>()
-  for cells in try plain_rows(text, table_header) {
+  rows = try plain_rows(text, table_header)
+  classes = rows.flat_map(cells => cells.first_items(2).filter(cell => cell != "*"))
+  var rules = Table.new()
+  for cells in rows {
     [first, second, word] = cells else return none
     ruling: Ruling = match word.lower_ascii() {
       "allowed" => :allowed
@@ -380,8 +443,14 @@ fn plain_table(text: Str) -> Table? {
       else => return none
     }
 
-    rules.add(first, second, ruling) catch _ { return none }
-    classes.extend([first, second])
+    if first == "*" and second == "*" { return none }
+    for a in classes {
+      for b in classes {
+        if (first == a or first == "*") and (second == b or second == "*") {
+          rules.add(a, b, ruling) catch _ { return none }
+        }
+      }
+    }
   }
 
   if has_look_alikes(classes) or not classes.all(class => is_plain_class(class)) { return none }
@@ -435,6 +504,8 @@ fn expect_plain_reading(text: Str) {
 const sample_table: Text =
   "{table_header}gas,4a,allowed\n\"acid, weak\",gas,forbidden\r\n4b,gas,forbidden\n"
 
+const sample_starred: Text = "{table_header}4a,*,allowed\n4b,gas,forbidden\n *,4c,allowed\n"
+
 const sample_load: Text =
   "{load_header}P1,jar a,gas,\nP1,\"tin, red\",acid,toxic;gas\r\nP2,jar a,acid,\n"
 
@@ -442,12 +513,12 @@ const sample_units: Text = "{units_header}P1,C1\nC1,\n\"tin, red\",P1\r\nP2,C1\n
 
 test "the samples are read when they aren't damaged" {
   expect plain_table(sample_table) is not none and plain_load(sample_load) is not none
-  expect plain_units(sample_units) is not none
-  expect_plain_reading(each(sample_table, sample_load, sample_units))
+  expect plain_units(sample_units) is not none and plain_table(sample_starred) is not none
+  expect_plain_reading(each(sample_table, sample_starred, sample_load, sample_units))
 }
 
 test "whichever byte is changed, added or lost, a file is read as the plain reader reads it" {
-  text = each(sample_table, sample_load, sample_units)
+  text = each(sample_table, sample_starred, sample_load, sample_units)
   at = each(0..text.size)
   expect_plain_reading(text[..at])
   expect_plain_reading("{text[..at]}{text[at + 1..]}")
@@ -458,9 +529,24 @@ test "whichever byte is changed, added or lost, a file is read as the plain read
 }
 
 test "wherever two stray quotes fall, a file is read as the plain reader reads it" {
-  text = each(sample_table, sample_load, sample_units)
+  text = each(sample_table, sample_starred, sample_load, sample_units)
   from = each(0..text.size)
   for to in from..=text.size {
     expect_plain_reading("{text[..from]}\"{text[from..to]}\"{text[to..]}")
+  }
+}
+
+test "every table of three rows, on three classes and *, is read as the plain reader reads it" {
+  cells = ["a", "b", "c", "*"]
+  var rows = List<Text>()
+  for first in cells {
+    for second in cells {
+      rows.append(["{first},{second},allowed\n", "{first},{second},forbidden\n"])
+    }
+  }
+
+  start = "{table_header}{rows[each(0..rows.size)]}"
+  for second_row in rows {
+    for third_row in rows { expect_plain_reading("{start}{second_row}{third_row}") }
   }
 }
