@@ -99,3 +99,20 @@ expect_exit 1 --units chain.csv table.csv deep.csv
 [ "$(grep -c '^ *forbidden: item [0-9]* (flammable) with bleach (oxidizer) in U2999$' out)" = 2999 ]
 [ "$(tail -n 1 out)" = "3,000 units checked, 3,000 refused" ]
 [ "$(wc -l < out)" -eq 6001 ]
+
+# One * row covers 50,000 classes that are named after it, but not one that's never named.
+awk 'BEGIN {
+  print "first,second,ruling\ngeneral,*,allowed"
+  for (i = 0; i < 50000; i++) print "class " i ",class " i ",forbidden"
+}' > starred.csv
+awk 'BEGIN {
+  print "unit,item,primary,subsidiary"
+  for (i = 0; i <= 50000; i++) print "U" i ",towels,general,\nU" i ",drum,class " i ","
+}' > mixed.csv
+expect_exit 1 starred.csv mixed.csv
+tail -n 3 out > end
+diff - end <<'END'
+U50000: REFUSED
+  unlisted: towels (general) with drum (class 50000)
+50,001 units checked, 1 refused
+END

@@ -437,3 +437,79 @@ test "generated units inside units get the model's report and exit code" (
       == reported(if refused == 0 { 0 } else { 1 }, "{lines.join("\n")}\n{total}")
   })
 }
+
+// With a * row in the table.
+
+const table_a = "general,*,allowed / flammable,oxidizer,forbidden / flammable,flammable,allowed"
+
+// Runs the command on these rows, which have " / " between them, and with a list if there are
+// units.
+fn expect_with_table(rules: Str, load: Str, expected: CommandResult, units: Str = "") {
+  scenarios.run(main, autostart: false, () => {
+    write_file("table", "first,second,ruling\n{rules.replace(" / ", "\n")}")
+    write_file("units", "unit,inside\n{units.replace(" / ", "\n")}")
+    write_file("load", "unit,item,primary,subsidiary\n{load.replace(" / ", "\n")}")
+    expect run_command(if units == "" { "table load" } else { "--units units table load" })
+      == expected
+  })
+}
+
+test "general cargo travels with each class, and with itself" with scenarios {
+  rules =
+    each(table_a, "flammable,oxidizer,forbidden / flammable,flammable,allowed / *,general,allowed")
+  first_pallet = "P1,towels,general, / P1,fuel,flammable,"
+  second_pallet = "P2,soap,general, / P2,bleach,oxidizer, / P2,rags,general,"
+  expect_with_table(rules, "{first_pallet} / {second_pallet}", reported(0, both_pallets_pass))
+}
+
+test "explosives travel with nothing" with scenarios {
+  load =
+    "P1,flares,explosive, / P1,solvent,flammable,toxic / P2,flares,explosive, / P2,caps,explosive,"
+  expect_with_table("flammable,toxic,allowed / *,explosive,forbidden", load, reported(1, """
+    P1: REFUSED
+      forbidden: flares (explosive) with solvent (flammable)
+      forbidden: flares (explosive) with solvent (toxic)
+    P2: REFUSED
+      forbidden: flares (explosive) with caps (explosive)
+    2 units checked, 2 refused
+    """))
+}
+
+test "a * row covers neither a mistyped class nor a pair of two others" with scenarios {
+  load = "P1,towels,general, / P1,fuel,flamable, / P2,bleach,oxidizer, / P2,peroxide,oxidizer,"
+  expect_with_table(table_a, load, reported(1, """
+    P1: REFUSED
+      unlisted: towels (general) with fuel (flamable)
+    P2: REFUSED
+      unlisted: bleach (oxidizer) with peroxide (oxidizer)
+    2 units checked, 2 refused
+    """))
+}
+
+test "a * row covers two pallets that share a container" with scenarios {
+  expected = reported(1, """
+    C1: REFUSED
+      forbidden: fuel (flammable) in P1 with bleach (oxidizer) in P2
+      P1: ok
+      P2: ok
+    3 units checked, 1 refused
+    """)
+  expect_with_table(table_a, "P1,towels,general, / {fuel_and_bleach}", expected, units: two_pallets)
+}
+
+test "a * that's misplaced or contradicted gives no verdicts" with scenarios {
+  (rules, load, message) = each(
+    (
+      "flammable,toxic,allowed / *,*,allowed",
+      fuel_and_bleach,
+      "table: line 3: only one of the two classes may be *",
+    ),
+    (table_a, "P1,fuel,flammable,*", "load: line 2: a subsidiary class has no letter or digit"),
+    (
+      "general,*,allowed / *,explosive,forbidden",
+      "P1,towels,general, / P1,flares,explosive,",
+      `table: line 3: "general" with "explosive" is both allowed and forbidden`,
+    ),
+  )
+  expect_with_table(rules, load, rejected(message), units: each("", two_pallets))
+}
