@@ -29,13 +29,30 @@ data Row { line: Int, cells: List<Text> }
 // Reads CSV with the columns first, second and ruling. A ruling is allowed or forbidden. One of a
 // row's classes may be `*`, which stands for each class that's in any row of the text.
 pub fn read_table(text: Str) -> Table fails InvalidInput {
-  claim if succeeds { is_table_of(read_rows(text, table_columns), result) }
+  spec file = read_rows(text, table_columns)
+  claim if succeeds { has_just_rulings_of(file, file, result) }
+  claim if succeeds {
+    every row in file { not row.is_about("*", "*") }
+  }
+
+  // Nothing is let through with a class that the file doesn't name, and `*` never becomes a class.
+  claim if succeeds {
+    every a: Text, b: Text {
+      result.ruling(a, b) is none or (is_named_in(file, a) and is_named_in(file, b))
+    }
+  }
+
+  // Without a `*`, a table is just its rows.
+  claim if succeeds {
+    if every row in file { row.cell(0) != "*" and row.cell(1) != "*" } { is_table_of(file, result) }
+  }
 
   rows = read_rows(text, table_columns)
   named = named_classes(rows)
   var rules = Table.new(), classes = Spellings.new()
   for i, row in rows {
-    invariant is_table_of(rows[..i], rules)
+    invariant has_just_rulings_of(rows[..i], rows, rules)
+    invariant every done in rows[..i] { not done.is_about("*", "*") }
 
     [first, second, word] = row.cells else panic("a row has a cell for each column")
     if first == wildcard and second == wildcard {
@@ -58,8 +75,12 @@ pub fn read_table(text: Str) -> Table fails InvalidInput {
 
 // Returns each class in a table's rows once, in the order that they first appear.
 fn named_classes(rows: [Row]) -> List<Text> {
+  claim every class: Text { result.has(class) == is_named_in(rows, class) }
+
   var named = Set<Text>()
-  for row in rows {
+  for i, row in rows {
+    invariant every class: Text { named.has(class) == is_named_in(rows[..i], class) }
+
     [first, second, _] = row.cells else panic("a row has a cell for each column")
     if first != wildcard { named.add(first) }
     if second != wildcard { named.add(second) }
@@ -70,8 +91,17 @@ fn named_classes(rows: [Row]) -> List<Text> {
 
 // Gives a ruling to each of the first classes paired with each of the second.
 fn add_pairs(edit rules: Table, firsts: [Text], seconds: [Text], ruling: Ruling) {
-  for first in firsts {
-    for second in seconds { rules.add(first, second, ruling) }
+  claim if succeeds { adds_just(old rules, rules, firsts, seconds, ruling) }
+
+  for i, first in firsts {
+    invariant adds_just(old rules, rules, firsts[..i], seconds, ruling)
+
+    spec before = rules
+    for j, second in seconds {
+      invariant adds_just(before, rules, [first], seconds[..j], ruling)
+
+      rules.add(first, second, ruling)
+    }
   }
 }
 
@@ -255,6 +285,47 @@ fn Row.check_class(self, what: Str, class: Str) fails InvalidInput {
 
 spec fn Row.cell(self, column: Int) -> Text { @cells.get(column) else "" }
 
+spec fn is_named_in(file: [Row], class: Text) -> Bool {
+  class != "*" and any row in file { row.cell(0) == class or row.cell(1) == class }
+}
+
+spec fn stands_for(file: [Row], cell: Text, class: Text) -> Bool {
+  if cell == "*" { is_named_in(file, class) } else { cell == class }
+}
+
+spec fn Row.covers(self, file: [Row], first: Text, second: Text) -> Bool {
+  stands_for(file, @cell(0), first) and stands_for(file, @cell(1), second)
+}
+
+// Each of these rows of a file gives its ruling to every pair that it covers, and the table lists
+// no other pair.
+spec fn has_just_rulings_of(rows: [Row], file: [Row], rules: Table) -> Bool {
+  every a: Text, b: Text {
+    (every row in rows {
+      if row.covers(file, a, b) { row.says(rules.ruling(a, b)) }
+    })
+      and (rules.ruling(a, b) is none
+        or any row in rows { row.covers(file, a, b) or row.covers(file, b, a) })
+  }
+}
+
+// The pairs have gained the ruling, if they had none, and no ruling has changed.
+spec fn adds_just(
+  before: Table,
+  after: Table,
+  firsts: [Text],
+  seconds: [Text],
+  ruling: Ruling,
+) -> Bool {
+  every a: Text, b: Text {
+    if (firsts.has(a) and seconds.has(b)) or (firsts.has(b) and seconds.has(a)) {
+      after.ruling(a, b) == ruling and (before.ruling(a, b) else ruling) == ruling
+    } else {
+      after.ruling(a, b) == before.ruling(a, b)
+    }
+  }
+}
+
 // Every row's ruling is in the table, and the table lists no pair that isn't in a row.
 spec fn is_table_of(rows: [Row], rules: Table) -> Bool {
   (every row in rows { row.is_ruling_in(rules) }) and every a: Text, b: Text {
@@ -267,8 +338,13 @@ spec fn Row.is_about(self, first: Text, second: Text) -> Bool {
 }
 
 spec fn Row.is_ruling_in(self, rules: Table) -> Bool {
-  [first, second, word] = @cells else return false
-  match rules.ruling(first, second) {
+  [first, second, _] = @cells else return false
+  @says(rules.ruling(first, second))
+}
+
+spec fn Row.says(self, ruling: Ruling?) -> Bool {
+  [_, _, word] = @cells else return false
+  match ruling {
     some(:allowed) => word.lower_ascii() == "allowed"
     some(:forbidden) => word.lower_ascii() == "forbidden"
     none => false
