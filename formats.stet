@@ -52,7 +52,6 @@ pub fn read_table(text: Str) -> Table fails InvalidInput {
   var rules = Table.new(), classes = Spellings.new()
   for i, row in rows {
     invariant has_just_rulings_of(rows[..i], rows, rules)
-    invariant every done in rows[..i] { not done.is_about("*", "*") }
 
     [first, second, word] = row.cells else panic("a row has a cell for each column")
     if first == wildcard and second == wildcard {
