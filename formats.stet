@@ -48,7 +48,7 @@ pub fn read_table(text: Str) -> Table fails InvalidInput {
   }
 
   rows = read_rows(text, table_columns)
-  named = named_classes(rows)
+  named = if rows.any(row => row.cells.has(wildcard)) { named_classes(rows) } else { List<Text>() }
   var rules = Table.new(), classes = Spellings.new()
   for i, row in rows {
     invariant has_just_rulings_of(rows[..i], rows, rules)
