@@ -28,6 +28,15 @@ orders. **A table that both allows and forbids a pair is rejected.**
     first,second,ruling
     flammable,toxic,allowed
     flammable,oxidizer,forbidden
+    general,*,allowed
+
+A `*` in place of either class stands for every class that the file names, in any row. So that last row
+lets general cargo travel with `flammable`, `toxic`, `oxidizer` and `general`. A class that the file never
+names, such as a mistyped one in a load, is still refused as unlisted.
+
+**No row overrides a `*` row.** `*,explosive,forbidden` keeps explosives from everything, but a table with
+both it and `general,*,allowed` is rejected, since they disagree about general cargo with explosives. Keep
+one of the two, and give the other class a row for each class.
 
 The load has a row for each item. Semicolons separate its subsidiary classes, if it has any. Items
 may share a name, unless they're assigned to the same unit.
@@ -85,7 +94,8 @@ Add it to your project with `stet add PATH_TO_THIS_FOLDER freight/segregation`.
 A verdict's `refusals` each give two items, their classes and a reason, as
 [examples/basic.stet](examples/basic.stet) shows. `check_unit(rules, items)` tries out a single list of
 items. To read the CSV formats, import `freight/segregation/formats`, and call `read_table` and
-`read_load`.
+`read_load`. A `*` is only special in a table's text. In code it's a class like any other, and a class that
+you add after reading the table isn't covered by its `*` rows.
 
 For units inside units, build the list with `Units.of`, and call `check_nested(rules, units, load)`, as
 [examples/containers.stet](examples/containers.stet) shows. They fail with `BadUnitList` and
@@ -97,6 +107,7 @@ A million items in units of 20 take about 2 seconds and 500 MB. The time for one
 square of its items, to about 5 seconds for 10,000. Refusals are held in memory, at about 150 bytes
 each, so 10,000 items that all clash in one unit take 8 GB. With a list, the time grows with the square
 of all the items inside an outermost unit. A million items in containers of 400 take about 6 seconds.
+A `*` row is stored as a pair for each class, so 3,000 classes that each have one take 3 seconds and 850 MB.
 
 ## What's proved, and what's tested
 
@@ -132,7 +143,10 @@ so they don't show that two different names really mean two different units or c
 **Proved of a file that's accepted:**
 - It has the right header, and each row has a cell for each column. No row that the CSV has is skipped,
   apart from blank ones.
-- The table has every row's ruling, and no pair that isn't in a row.
+- The table has every row's ruling, and no pair that no row covers. A `*` row covers its other class with
+  each class that's in any row, and no row has `*` for both.
+- The table has no ruling for a class that the file doesn't name, nor for `*` itself.
+- If the file has no `*` row, the table lists just the pairs in its rows.
 - The load has one item for each row and no others, in the rows' order, each with its row's unit, name
   and classes. If it was read with a list, each of its units is listed.
 - The list has one unit for each row and no others, each inside the unit that its row names.
@@ -147,12 +161,13 @@ or is rejected, it exits with 2, and prints no report.
 
 **Only tested:**
 - That a good file is accepted. The readers are compared with a plain one, on a sample with each
-  one-byte change in ASCII, and with each pair of stray quotes.
+  one-byte change in ASCII, and with each pair of stray quotes, and on every table of three rows that can
+  be made of three classes and `*`.
 - That a good list is accepted, which entry a bad one's failure names, and that the outermost units,
   and those directly inside each unit, keep the list's order. Every way to nest five units is compared
   with a plain version.
 - That a file is rejected if it repeats its header, if stray quotes have swallowed a row, or if a name
-  is unprintable or has no letter or digit.
+  is unprintable or has no letter or digit, as with a `*` in a load or a list.
 - That a file is rejected if two units of a load or a list, or two of a table's classes, differ only in
   case, spaces, invisible characters, the style of a dash or a quote, or Unicode form. Other look-alikes,
   such as a Latin and a Cyrillic letter, aren't caught, and nothing that's built in code is checked for
