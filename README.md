@@ -111,16 +111,17 @@ A `*` row is stored as a pair for each class, so 3,000 classes that each have on
 
 ## What's proved, and what's tested
 
-The proofs cover every input, in each call that returns. They take names exactly as they're spelled,
-so they don't show that two different names really mean two different units or classes.
+The proofs cover every input, but they don't rule out a crash, such as running out of memory. They take
+names exactly as they're spelled, so they don't show that two different names really mean two different
+units or classes.
 
 **Proved of the library:**
 - A unit passes exactly when the table allows every hazard of each of its items, primary or
   subsidiary, with every hazard of each other one. So an unlisted pair never passes, even if both
-  classes are the same.
+  classes are the same. An item that's alone always passes, whatever its classes.
 - A unit's refusals include every clash and nothing else, each with the right items, classes and
   reason. They follow the order of the items, and then of their classes, with primary ones first.
-- No refusal is listed twice. For `check_unit`, that takes items with different names.
+- No refusal is listed twice. If you call `check_unit`, that's proved only when the items' names differ.
 - Each unit gets one verdict, on its own items, in the order that the units were first named. Adding an
   item puts it last in the unit that you name, and loses or moves no other.
 - No two items that are assigned to the same unit have the same name. Adding one fails exactly when its
@@ -131,14 +132,14 @@ so they don't show that two different names really mean two different units or c
 
 **Proved of units inside units:**
 - A list that's accepted has each of its units once, inside the unit that it names, and no others. None
-  is inside itself, and each is followed by all that's inside it.
+  is inside itself, and in the report's order each is followed by all that's inside it.
 - The check fails exactly when the load has a unit that isn't listed. Otherwise each listed unit gets one
-  verdict, in that order, with its depth.
+  verdict, in the report's order. The verdict says how deeply the unit is nested.
 - A unit passes exactly when the table allows every hazard of each item inside it, at any depth, with
   every hazard of each other one. It's marked as empty exactly when there's no such item.
-- A unit's refusals are just the clashes for which it's the innermost unit that holds both items, each
-  once, with the right items, units, classes and reason. They follow the order of the items' units, then
-  the load's order, and then that of the classes.
+- Each clash is listed once, under the innermost unit that holds both items, with the right items, units,
+  classes and reason. Nothing else is listed. Refusals follow the order of the items, by unit and then as
+  in the load, and then the order of their classes.
 
 **Proved of a file that's accepted:**
 - It has the right header, and each row has a cell for each column. No row that the CSV has is skipped,
@@ -147,17 +148,21 @@ so they don't show that two different names really mean two different units or c
   each class that's in any row, and no row has `*` for both.
 - The table has no ruling for a class that the file doesn't name, nor for `*` itself.
 - If the file has no `*` row, the table lists just the pairs in its rows.
-- The load has one item for each row and no others, in the rows' order, each with its row's unit, name
-  and classes. If it was read with a list, each of its units is listed.
+- The load has one item for each row and no others, each with its row's unit, name and classes. A unit's
+  items keep the rows' order. If the load was read with a list, each of its units is listed.
 - The list has one unit for each row and no others, each inside the unit that its row names.
 
-Those speak of names once the spaces around them are trimmed. The trimming is only tested.
+In these rules, a name is its cell without the spaces around it. Removing those spaces is only tested.
 
 **Proved of the command, once its arguments are accepted:**
-It checks the table and the load that the readers returned, with the list if `--units` was given, and
-hands those verdicts to the code that prints the report. Once that has succeeded, it exits with 0 if
-every unit passes, and otherwise with 1. If the printing fails, it exits with 3. If a file can't be read
-or is rejected, it exits with 2, and prints no report.
+- It checks the table and the load as they were read, with the list if `--units` was given. Only that
+  check's verdicts go to the code that prints the report.
+- If the printing succeeds, it exits with 0 when every unit passes, and otherwise with 1. If the printing
+  fails, it exits with 3.
+- If reading a file fails, or the file is rejected, it exits with 2 and prints no report.
+
+**What the printed report says is only tested,** even whether a unit is shown as `ok` or `REFUSED`. So are
+reading the right files in full, and noticing that a read or a write has failed.
 
 **Only tested:**
 - That a good file is accepted. The readers are compared with a plain one, on a sample with each
@@ -173,5 +178,5 @@ or is rejected, it exits with 2, and prints no report.
   such as a Latin and a Cyrillic letter, aren't caught, and nothing that's built in code is checked for
   this.
 - The wording and the line number of each error.
-- The command's arguments, its opening of the right files, and the text of its report. The whole report
-  and the exit code are compared with a model's, on generated files, with and without a list.
+- The command's arguments, its files and its report, as said above. The whole report and the exit code
+  are compared with a model's, on generated files, with and without a list.
