@@ -513,3 +513,28 @@ test "a * that's misplaced or contradicted gives no verdicts" with scenarios {
   )
   expect_with_table(rules, load, rejected(message), units: each("", two_pallets))
 }
+
+// With names that are alike, and files that are slightly wrong.
+
+const fuel_rule = "flammable,oxidizer,forbidden"
+
+fn quoted(cell: Str) -> Text { "\"{cell.replace("\"", "\"\"")}\"" }
+
+fn fuel_and_bleach_in(first: Str, second: Str) -> Text {
+  "{quoted(first)},fuel,flammable, / {quoted(second)},bleach,oxidizer,"
+}
+
+fn too_alike(file: Str, earlier: Str, later: Str) -> CommandResult {
+  rejected(
+    "{file}: line 3: \"{later}\" and \"{earlier}\" are too alike: spell them the same, or rename one"
+  )
+}
+
+fn expect_units_too_alike(a: Str, b: Str) {
+  (first, second) = each((a, b), (b, a))
+  expect_with_table(fuel_rule, fuel_and_bleach_in(first, second), too_alike("load", first, second))
+}
+
+test "one name in two Unicode forms doesn't split a pallet" with scenarios {
+  expect_units_too_alike("D\u{b4}Or 1", each("D\u{1ffd}Or 1", "D \u{301}Or 1", "D'Or 1"))
+}
