@@ -302,6 +302,33 @@ test "no other way to write a dash, a quote or nothing at all makes a new name" 
   }
 }
 
+fn expect_one_name_in_every_form(name: Str) {
+  for form in [unicode.nfc(name), unicode.nfd(name), unicode.nfkc(name), unicode.nfkd(name)] {
+    // A form may start with a space, which the reader drops.
+    expect (name, form, are_told_apart(name, unicode.trim(form))) == (name, form, false)
+  }
+}
+
+test "no other Unicode form of any character makes a new name, wherever it stands" {
+  (before, after) = each(("", "e1"), ("1e", "e1"), ("1e", ""))
+  for c in chars_with(each("Letter", "Mark", "Number", "Punctuation", "Symbol")) {
+    if unicode.nfkd("{c}") != "{c}" { expect_one_name_in_every_form("{before}{c}{after}") }
+  }
+}
+
+// Normalizing splits, joins and reorders these, so what one becomes depends on its neighbors.
+const awkward: List<Char> =
+  "e '\u{b4}\u{384}\u{1ffd}\u{a8}\u{301}\u{308}\u{323}\u{200b}".char_list()
+
+test "no other Unicode form of a run of accents makes a new name" {
+  start = "{each("", "1")}{awkward[each(0..awkward.size)]}"
+  for second in awkward {
+    for third in awkward {
+      expect_one_name_in_every_form(unicode.trim("{start}{second}{third}1"))
+    }
+  }
+}
+
 test "names that differ in a letter, a digit or a sign are told apart" {
   (first, second) = each(
     ("Bay I", "Bay L"),
