@@ -329,6 +329,11 @@ test "no other Unicode form of a run of accents makes a new name" {
   }
 }
 
+test "an accent that stands alone is like an apostrophe, and like the accent of the letter before" {
+  expect not are_told_apart("Cafe \u{301} 1", each("Cafe' 1", "Cafe\u{b4} 1", "Café 1"))
+  expect are_told_apart("Café 1", each("Cafe' 1", "Cafe\u{b4} 1", "Cafe 1"))
+}
+
 test "names that differ in a letter, a digit or a sign are told apart" {
   (first, second) = each(
     ("Bay I", "Bay L"),

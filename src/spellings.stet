@@ -19,14 +19,37 @@ pub fn Spellings.new() -> Spellings { Spellings { by_key: Map() } }
 // Remembers a name. Fails if it differs from an earlier one only in case, spaces, invisible
 // characters, the style of a dash or a quote, or Unicode form.
 pub fn Spellings.add(edit self, name: Str) fails Respelled {
-  earlier = @by_key.get_or_insert(key_of(name), name)
+  normal = unicode.nfkc(name)
+  if not normal.contains(acute) { return @add_reading(name, normal) }
+
+  // NFKC writes ´ as a space and a combining accent. So "e´" may mean "e'", or "é" with a stray
+  // space. Those two are different names, so no single key could match both.
+  @add_reading(name, normal.split(' ').map(with_leading_apostrophe).join(""))
+  @add_reading(name, unicode.nfkc(name.replace("\u{b4}", "'")))
+}
+
+const acute = "\u{301}"
+
+// Two names are too alike if any reading of one has the same key as a reading of the other.
+fn Spellings.add_reading(edit self, name: Str, reading: Str) fails Respelled {
+  earlier = @by_key.get_or_insert(key_of(reading), name)
   if earlier != name { fail Respelled { name, earlier } }
 }
 
-fn key_of(name: Str) -> Text {
-  // An acute accent is often typed for an apostrophe, and NFKC would make it a combining mark.
+// Reads an acute accent that has no letter before it as an apostrophe. That goes for a name's first
+// word too, since the space before it has been trimmed.
+fn with_leading_apostrophe(word: Str) -> Text {
+  (before, after) = word.cut_text(acute)
+  rest = after else return word
+
+  // Normalizing may have sorted other combining marks ahead of the accent.
+  if unicode.nfkc("{acute}{before}") == "{before}{acute}" { "'{before}{rest}" } else { word }
+}
+
+// The reading has to be in NFKC.
+fn key_of(reading: Str) -> Text {
   var plain = ""
-  for c in unicode.nfkc(name.replace("\u{b4}", "'")).chars {
+  for c in reading.chars {
     match c {
       _ if is_invisible(c) => {}
       _ if is_dash(c) => plain.add("-")
