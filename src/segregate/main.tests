@@ -538,3 +538,34 @@ fn expect_units_too_alike(a: Str, b: Str) {
 test "one name in two Unicode forms doesn't split a pallet" with scenarios {
   expect_units_too_alike("D\u{b4}Or 1", each("D\u{1ffd}Or 1", "D \u{301}Or 1", "D'Or 1"))
 }
+
+test "two styles of quote don't split a pallet" with scenarios {
+  (a, b) = each(
+    ("Pallet “A”", "Pallet «A»"),
+    ("„A“", "»A«"),
+    ("‘A’", "‹A›"),
+    ("“A”", "「A」"),
+    ("'A'", "“A”"),
+    ("“A”", "« A »"),
+    ("Qo\u{2018}qon 1", "Qo\u{2bb}qon 1"),
+    ("A'1", "A\u{5f3}1"),
+    ("A'1", "A\u{384}1"),
+    ("A\"1", "A\u{5f4}1"),
+    ("20'", "20\""),
+    ("20''", "20\""),
+  )
+  expect_units_too_alike(a, b)
+}
+
+test "a name with a quote isn't the name without it" with scenarios {
+  expected = reported(0, "A: ok\nA': ok\n2 units checked, 0 refused")
+  expect_with_table(fuel_rule, fuel_and_bleach_in("A", "A'"), expected)
+}
+
+test "two styles of quote don't hide a contradiction, or a unit that's listed twice"
+    with scenarios {
+  rules = "class “A”,toxic,allowed / class «A»,toxic,forbidden"
+  expect_with_table(rules, fuel_and_bleach, too_alike("table", "class “A”", "class «A»"))
+  expected = too_alike("units", "Pallet “A”", "Pallet «A»")
+  expect_with_table(fuel_rule, "", expected, units: "Pallet “A”, / Pallet «A»,")
+}
