@@ -22,8 +22,8 @@
    verdicts.
 8. A `*` row never lets through a class that my table doesn't name.
 9. A table that has no `*` row lists just the pairs in its rows, as it did before there were such rows.
-10. Two units, or two classes of a table, that differ only in their Unicode form are never taken for two
-    names. I get an error and no verdicts.
+10. Two units, or two classes of a table, that differ only in their style of quote or their Unicode form
+    are never taken for two names. I get an error and no verdicts.
 
 ## Other rules
 - An item isn't checked against itself. So one that's alone passes, even if the table has never heard of
@@ -41,6 +41,9 @@
 - A file is rejected if two units of a load or a list, or two classes of a table, differ only in case,
   spaces, invisible characters, the style of a dash or a quote, or Unicode form, since that could hide a
   clash. The Turkish ı and İ count as cases of i. Names that are given in code are taken exactly.
+- The quotes are the characters with Unicode's Quotation_Mark property, the backtick, U+00B4, U+02B9 to
+  U+02BC, U+0384, U+05F3, U+05F4 and U+2032, and their other forms. Spaces and invisible characters
+  don't end a run of them.
 - A space with a combining acute accent is how Unicode also writes `´`, so it counts as an apostrophe. It's
   also too like the accent on the letter before. But `Café` and `Cafe'` are two names.
 - In code, adding a ruling that contradicts an earlier one fails, and leaves the pair forbidden,

@@ -48,6 +48,10 @@ may share a name, unless they're assigned to the same unit.
 **Spell each unit the same way on every row.** `P1` beside `p 1` is rejected as a likely slip, but `P1`
 and `P01` are two units, whose items aren't checked against each other. A list of the units catches that.
 
+When spellings are compared, every quote and apostrophe is the same mark, single or double, and several in
+a row count as one. So `“A”` beside `«A»` is rejected, and so is `20'` beside `20"`, but `A` and `A'` are two
+names. Other marks that only look like quotes or dashes, such as `ˈ`, `❝` and `˗`, aren't caught.
+
 ### Units inside units
 
 `--units` names a file that has a row for each unit, in any order. `inside` is blank, or names the unit
@@ -175,8 +179,8 @@ reading the right files in full, and noticing that a read or a write has failed.
   is unprintable or has no letter or digit, as with a `*` in a load or a list.
 - That a file is rejected if two units of a load or a list, or two of a table's classes, differ only in
   case, spaces, invisible characters, the style of a dash or a quote, or Unicode form. Other look-alikes,
-  such as a Latin and a Cyrillic letter, aren't caught, and nothing that's built in code is checked for
-  this.
+  such as a Latin and a Cyrillic letter or a mark that only looks like a quote or a dash, aren't caught,
+  and nothing that's built in code is checked for this.
 - The wording and the line number of each error.
 - The command's arguments, its files and its report, as said above. The whole report and the exit code
   are compared with a model's, on generated files, with and without a list.

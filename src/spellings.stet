@@ -53,9 +53,7 @@ fn key_of(reading: Str) -> Text {
     match c {
       _ if is_invisible(c) => {}
       _ if is_dash(c) => plain.add("-")
-      '`' | '\u{2b9}' | '\u{2bc}' | '\u{2018}'..='\u{201b}' | '\u{2032}' => plain.add("'")
-      // NFKC writes a double prime as two single ones, so every double quote is written that way.
-      '"' | '\u{2ba}' | '\u{201c}'..='\u{201f}' => plain.add("''")
+      _ if is_quote(c) => if not plain.ends_with("'") { plain.add("'") }
       'ı' => plain.add("i")
       else => plain.push_char(c)
     }
@@ -73,4 +71,16 @@ fn is_invisible(c: Char) -> Bool {
 // The last three are the swung dash, the minus sign, and what a Japanese keyboard types for "-".
 fn is_dash(c: Char) -> Bool {
   unicode.category(c) == :dash_punctuation or c is '\u{2053}' | '\u{2212}' | '\u{30fc}'
+}
+
+// This leaves out the marks that NFKC turns into these, or into an accent.
+fn is_quote(c: Char) -> Bool {
+  match c {
+    // Unicode's quotation marks.
+    '"' | '\'' | '«' | '»' | '\u{2018}'..='\u{201f}' | '‹' | '›' | '\u{2e42}' => true
+    '\u{300c}'..='\u{300f}' | '\u{301d}'..='\u{301f}' => true
+    // A backtick, primes, apostrophes that count as letters, and Hebrew's geresh and gershayim.
+    '`' | '\u{2032}' | '\u{2b9}'..='\u{2bc}' | '\u{5f3}' | '\u{5f4}' => true
+    else => false
+  }
 }
