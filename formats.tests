@@ -102,6 +102,23 @@ test "in code, * is a class like any other, and a class that's added later isn't
   expect rules.ruling("toxic", "flammable") is none
 }
 
+test "a table's text has no comments" {
+  general = "general,*,allowed / {each("#", "# ", " #")}flammable,explosive,allowed"
+  expect table_problem(table_text(general))
+    == "line 3: the first class begins with #, but a table has no comments"
+  expect table_problem(table_text("flammable,toxic,allowed / toxic,#3,allowed"))
+    == "line 3: the second class begins with #, but a table has no comments"
+}
+
+test "a name may begin with # in a list, in a load and in code" {
+  expect read_units("{units_header}#1,\n#2,#1\n").places.map(place => place.name) == ["#1", "#2"]
+  expect read_load("{load_header}#1,#2,#3,#4;#5").units["#1"]
+    == [Item { name: "#2", primary: "#3", subsidiary: ["#4", "#5"] }]
+  var rules = read_table(table_header)
+  rules.add("#3", "#4", :allowed)
+  expect rules.ruling("#3", "#4") == :allowed
+}
+
 fn load_problem(text: Str) -> Text {
   _ = read_load(text) catch e { return "{e}" }
   "read"
@@ -227,7 +244,7 @@ test "no sign or invisible character is taken for a name, in any cell" {
 }
 
 test "a name may be in any script, and have signs in it" {
-  name = each("x", "3", "Ж", "ق", "箱", "क", "Ⅳ", "٣", "パレット", "#1", "6\" (-)", "☢ 7")
+  name = each("x", "3", "Ж", "ق", "箱", "क", "Ⅳ", "٣", "パレット", "no. #1", "6\" (-)", "☢ 7")
   expect not acceptances(name).has(false)
 }
 

@@ -569,3 +569,25 @@ test "two styles of quote don't hide a contradiction, or a unit that's listed tw
   expected = too_alike("units", "Pallet “A”", "Pallet «A»")
   expect_with_table(fuel_rule, "", expected, units: "Pallet “A”, / Pallet «A»,")
 }
+
+test "a row that's commented out lets no goods through" with scenarios {
+  (rules, which) = each(
+    ("general,*,allowed / #flammable,explosive,allowed", "first"),
+    ("general,*,allowed / # flammable,explosive,allowed", "first"),
+    ("general,*,allowed /  #flammable,explosive,allowed", "first"),
+    ("general,*,allowed / #*,explosive,forbidden", "first"),
+    ("flammable,toxic,allowed / toxic,#3,allowed", "second"),
+  )
+  expected = rejected("table: line 3: the {which} class begins with #, but a table has no comments")
+  expect_with_table(rules, "P1,towels,general, / P1,flares,explosive,", expected)
+}
+
+test "a # is ordinary later in a class, and anywhere in a load" with scenarios {
+  load = "#1,#2 drum,class #3, / #1,bait,toxic, / #2,fuel,#3, / #2,bait,toxic,"
+  expect_with_table("class #3,toxic,allowed", load, reported(1, """
+    #1: ok
+    #2: REFUSED
+      unlisted: fuel (#3) with bait (toxic)
+    2 units checked, 1 refused
+    """))
+}
