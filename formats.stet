@@ -42,6 +42,11 @@ pub fn read_table(text: Str) -> Table fails InvalidInput {
     }
   }
 
+  // A row that was meant as a comment never counts, whether for its ruling or for a `*` row.
+  claim if succeeds {
+    every row in file { not row.looks_like_comment() }
+  }
+
   // Without a `*`, a table is just its rows.
   claim if succeeds {
     if every row in file { row.cell(0) != "*" and row.cell(1) != "*" } { is_table_of(file, result) }
@@ -334,6 +339,10 @@ spec fn is_table_of(rows: [Row], rules: Table) -> Bool {
 
 spec fn Row.is_about(self, first: Text, second: Text) -> Bool {
   @cell(0) == first and @cell(1) == second
+}
+
+spec fn Row.looks_like_comment(self) -> Bool {
+  @cell(0).starts_with("#") or @cell(1).starts_with("#")
 }
 
 spec fn Row.is_ruling_in(self, rules: Table) -> Bool {

@@ -525,6 +525,7 @@ fn plain_table(text: Str) -> Table? {
     }
   }
 
+  if classes.any(class => class.starts_with("#")) { return none }
   if has_look_alikes(classes) or not classes.all(class => is_plain_class(class)) { return none }
   rules
 }
