@@ -38,6 +38,9 @@ names, such as a mistyped one in a load, is still refused as unlisted.
 both it and `general,*,allowed` is rejected, since they disagree about general cargo with explosives. Keep
 one of the two, and give the other class a row for each class.
 
+**A table has no comments.** It's rejected if a class, first or second, begins with `#`, so delete a row that
+you don't want. A `#` is ordinary later in a class, anywhere in a load or a list, and in code.
+
 The load has a row for each item. Semicolons separate its subsidiary classes, if it has any. Items
 may share a name, unless they're assigned to the same unit.
 
@@ -151,6 +154,7 @@ units or classes.
 - The table has every row's ruling, and no pair that no row covers. A `*` row covers its other class with
   each class that's in any row, and no row has `*` for both.
 - The table has no ruling for a class that the file doesn't name, nor for `*` itself.
+- No class in a table's rows begins with `#`.
 - If the file has no `*` row, the table lists just the pairs in its rows.
 - The load has one item for each row and no others, each with its row's unit, name and classes. A unit's
   items keep the rows' order. If the load was read with a list, each of its units is listed.

@@ -27,7 +27,8 @@ InvalidInput is Shown {
 data Row { line: Int, cells: List<Text> }
 
 // Reads CSV with the columns first, second and ruling. A ruling is allowed or forbidden. One of a
-// row's classes may be `*`, which stands for each class that's in any row of the text.
+// row's classes may be `*`, which stands for each class that's in any row of the text. There are no
+// comments, and no class may begin with `#`.
 pub fn read_table(text: Str) -> Table fails InvalidInput {
   spec file = read_rows(text, table_columns)
   claim if succeeds { has_just_rulings_of(file, file, result) }
@@ -63,8 +64,8 @@ pub fn read_table(text: Str) -> Table fails InvalidInput {
       fail row.invalid("only one of the two classes may be {wildcard}")
     }
 
-    if first != wildcard { row.check_class("the first class", first) }
-    if second != wildcard { row.check_class("the second class", second) }
+    if first != wildcard { row.check_table_class("the first class", first) }
+    if second != wildcard { row.check_table_class("the second class", second) }
     classes.add(first) catch e { fail row.invalid("{e}") }
     classes.add(second) catch e { fail row.invalid("{e}") }
     ruling = Ruling.from_name(word.lower_ascii())
@@ -283,6 +284,15 @@ fn Row.check_class(self, what: Str, class: Str) fails InvalidInput {
   if class.has(';') {
     fail @invalid("{what} has a semicolon, but has to be a single class")
   }
+}
+
+fn Row.check_table_class(self, what: Str, class: Str) fails InvalidInput {
+  // A row that was meant as a comment would still name its classes for a `*` row.
+  if class.starts_with("#") {
+    fail @invalid("{what} begins with #, but a table has no comments")
+  }
+
+  @check_class(what, class)
 }
 
 // What the rows of a file mean, for the claims above.
