@@ -47,7 +47,7 @@ test "bad input gives no verdicts, and exits with 2" with scenarios {
     ("table load", `load: line 3: there's already an item called "tank"`),
     ("load table", "load: line 1: expected the header first,second,ruling"),
     ("table missing", "missing: no such file or folder"),
-    ("binary load", "binary: it isn't UTF-8 text"),
+    ("binary load", "binary: line 1: it isn't UTF-8 text"),
   )
   expect_run(arguments, "P1,tank,gas,\nP1,tank,gas,\n", CommandResult {
     exit_code: 2,
@@ -590,4 +590,40 @@ test "a # is ordinary later in a class, and anywhere in a load" with scenarios {
       unlisted: fuel (#3) with bait (toxic)
     2 units checked, 1 refused
     """))
+}
+
+const good_files = [
+  ("table", "first,second,ruling\nflammable,toxic,allowed\n"),
+  ("units", "unit,inside\nP1,\nP2,\n"),
+  ("load", "unit,item,primary,subsidiary\nP1,fuel,flammable,\n"),
+]
+
+// Runs the command on the files above, but with these contents for one of them.
+fn expect_not_utf8(file: Str, contents: [u8], line: Int) {
+  scenarios.run(main, autostart: false, () => {
+    for (name, text) in good_files { write_file(name, text) }
+    write_file(file, contents)
+    expected = rejected("{file}: line {line}: it isn't UTF-8 text")
+    expect run_command("--units units table load") == expected
+    if file != "units" { expect run_command("table load") == expected }
+  })
+}
+
+test "a file that's saved as Windows-1252 is rejected at its first accent" with scenarios {
+  (file, text, line) = each(
+    ("load", "unit,item,primary,subsidiary / P1,fuel,flammable, / P2,café syrup,toxic,", 3),
+    ("load", "unit,item,primary,subsidiary / P1,fuel,, / P2,café syrup,toxic,", 3),
+    ("table", "first,second,ruling / flammable,toxic,allowed /  / éther,toxic,allowed", 4),
+    ("units", "unit,inside / Cé, / Pé,", 2),
+  )
+  lines = text.replace(" / ", each("\n", "\r\n"))
+  expect_not_utf8(file, lines.chars.map(c => u8(Int(c))), line)
+}
+
+test "a load that's saved as UTF-16 is rejected at its first line" with scenarios {
+  text =
+    "\u{feff}unit,item,primary,subsidiary / P1,fuel,flammable,".replace(" / ", each("\n", "\r\n"))
+  var contents = List<u8>()
+  for c in text.chars { contents.put_le16(u16(Int(c))) }
+  expect_not_utf8("load", contents, 1)
 }
