@@ -598,11 +598,14 @@ const good_files = [
   ("load", "unit,item,primary,subsidiary\nP1,fuel,flammable,\n"),
 ]
 
-// Runs the command on the files above, but with these contents for one of them.
+fn write_good_files_but(file: Str, contents: [u8]) {
+  for (name, text) in good_files { write_file(name, text) }
+  write_file(file, contents)
+}
+
 fn expect_not_utf8(file: Str, contents: [u8], line: Int) {
   scenarios.run(main, autostart: false, () => {
-    for (name, text) in good_files { write_file(name, text) }
-    write_file(file, contents)
+    write_good_files_but(file, contents)
     expected = rejected("{file}: line {line}: it isn't UTF-8 text")
     expect run_command("--units units table load") == expected
     if file != "units" { expect run_command("table load") == expected }
@@ -626,4 +629,31 @@ test "a load that's saved as UTF-16 is rejected at its first line" with scenario
   var contents = List<u8>()
   for c in text.chars { contents.put_le16(u16(Int(c))) }
   expect_not_utf8("load", contents, 1)
+}
+
+data Damage { at: u8, bytes: List<u8> }
+
+test "whatever bytes get into a file, an error in its contents gives its line" (
+  which: u8,
+  damages: List<Damage>,
+) with scenarios {
+  (file, text) = good_files[Int(which) % good_files.size]
+  var contents = copy text.bytes
+  for damage in damages {
+    at = Int(damage.at) % (contents.size + 1)
+    contents = concat([contents[..at], damage.bytes, contents[at..]])
+  }
+
+  if contents.split('\n').list().find_where(line => line.utf8() is none) is some(i) {
+    return expect_not_utf8(file, contents, i + 1)
+  }
+
+  scenarios.run(main, autostart: false, () => {
+    write_good_files_but(file, contents)
+    run = run_command("--units units table load")
+    if run.exit_code != 2 { return }
+    [_, named, place, ..] = run.stderr.split_text(": ").list() else panic("{run.stderr}")
+    expect good_files.any(((name, _)) => name == named)
+    expect place.strip_prefix("line ") is some(number) and number.to_int() is some(1..)
+  })
 }
