@@ -24,6 +24,7 @@
 9. A table that has no `*` row lists just the pairs in its rows, as it did before there were such rows.
 10. Two units, or two classes of a table, that differ only in their style of quote or their Unicode form
     are never taken for two names. I get an error and no verdicts.
+11. Every error in a file's contents gives its line.
 
 ## Other rules
 - An item isn't checked against itself. So one that's alone passes, even if the table has never heard of
@@ -57,7 +58,8 @@
   A line break in a cell is refused even at its start or end, since stray quotes, such as ditto marks,
   may have swallowed a row.
 - Only the first problem that's found in the files is reported, with its line. The table is read first,
-  then any list of units, and then the load.
+  then any list of units, and then the load. A file's first byte that isn't UTF-8 comes ahead of its other
+  problems. Lines are counted by their LFs.
 - A list of units is bad if it has a unit twice (reported at the second row), an `inside` that isn't
   listed, or a unit that's inside itself (at the first row that's part of any loop). They're looked for
   in that order. With a list, a row of the load is bad if its unit isn't listed, in just that spelling.

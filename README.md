@@ -185,6 +185,6 @@ reading the right files in full, and noticing that a read or a write has failed.
   case, spaces, invisible characters, the style of a dash or a quote, or Unicode form. Other look-alikes,
   such as a Latin and a Cyrillic letter or a mark that only looks like a quote or a dash, aren't caught,
   and nothing that's built in code is checked for this.
-- The wording and the line number of each error.
+- That a file is rejected if it isn't UTF-8, and the wording and the line number of each error.
 - The command's arguments, its files and its report, as said above. The whole report and the exit code
   are compared with a model's, on generated files, with and without a list.

@@ -110,8 +110,15 @@ fn main() -> u8 {
 }
 
 fn read_file<T: Owned>(path: Path, parse: fn(Str) -> T fails formats.InvalidInput) -> T {
-  text = io.read_text(path) catch e { fail BadInput { message: "{e.unquoted()}" } }
-  parse(text) catch e { fail BadInput { message: "{path}: {e}" } }
+  contents = io.read(path) catch e { fail BadInput { message: "{e.unquoted()}" } }
+  parse(as_text(contents)) catch e { fail BadInput { message: "{path}: {e}" } }
+}
+
+fn as_text(contents: [u8]) -> Str fails formats.InvalidInput {
+  if contents.utf8() is some(text) { return text }
+  at = contents.find_invalid_utf8() else panic("some byte isn't UTF-8")
+  line = contents[..at].count(byte => byte == '\n') + 1
+  fail formats.InvalidInput { line, problem: "it isn't UTF-8 text" }
 }
 
 fn BadInput.report(self) -> u8 {
