@@ -657,3 +657,23 @@ test "whatever bytes get into a file, an error in its contents gives its line" (
     expect place.strip_prefix("line ") is some(number) and number.to_int() is some(1..)
   })
 }
+
+// A load's row with this at the edge of a cell, and what an error calls that cell.
+fn row_with_edge(x: Str) -> (Text, Text) {
+  each(
+    ("P1,\"fuel{x}\",flammable,", "the item"),
+    ("{x}P1,fuel,flammable,", "the unit"),
+    ("P1,fuel,flammable,{x}", "a subsidiary class"),
+  )
+}
+
+test "a line break of any kind is refused at a cell's edge" with scenarios {
+  (load, what) = row_with_edge(each("\u{2028}", "\u{2029}", "\u{85}", "\u{b}", "\u{c}"))
+  expected = rejected("load: line 2: {what} has a line break or another control character")
+  expect_with_table(fuel_rule, load, expected)
+}
+
+test "a tab or a no-break space is ignored at a cell's edge" with scenarios {
+  (load, _) = row_with_edge(each("\t", "\u{a0}"))
+  expect_with_table(fuel_rule, load, reported(0, "P1: ok\n1 unit checked, 0 refused"))
+}
