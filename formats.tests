@@ -440,6 +440,41 @@ test "with a list, a load is refused at its first row whose unit isn't listed" {
   panic("the load was accepted")
 }
 
+// Each ~ is at the edge of a cell or of a subsidiary class, or in a row that's otherwise blank.
+const table_edges = """
+  "~first~","~second~","~ruling~"
+  "~gas~","~*~","~allowed~"
+  "~","~","~"
+  """
+
+const load_edges = """
+  "~unit~",item,primary,"~subsidiary~"
+  "~P1~","~jar~","~gas~","~acid~;~toxic~"
+  "~"
+  P1,tin,gas,"~"
+  """
+
+const units_edges = """
+  "~unit~","~inside~"
+  C1,"~"
+  "~P1~","~C1~"
+  """
+
+test "at any edge of any cell, a space or a tab is ignored, and other white space is refused" {
+  (edges, problem_of) =
+    each((table_edges, table_problem), (load_edges, load_problem), (units_edges, units_problem))
+  spaces = chars_with("Space_Separator") + ['\t']
+  for at in 0..edges.size {
+    if edges[at] != '~' { continue }
+    line = edges[..at].count("\n") + 1
+    for c in chars_with("White_Space") {
+      problem = problem_of("{edges[..at]}{c}{edges[at..]}".replace("~", ""))
+      expected = if spaces.has(c) { "read" } else { "line {line}" }
+      expect (at, c, problem.cut(':').0) == (at, c, expected)
+    }
+  }
+}
+
 // A plain reader of the three formats, written from README.md and NOTES.md. It takes one line at a
 // time, so it can't lose a row, and returns none for a file that has to be refused. It only knows
 // ASCII.
@@ -474,7 +509,7 @@ fn plain_cells(line: Str) -> List<Text>? {
   cells.map(text => unpadded(text))
 }
 
-const padding = ascii_set(" \t\u{b}\u{c}")
+const padding = ascii_set(" \t")
 
 fn unpadded(text: Str) -> Text { text.trim_chars(padding) }
 
