@@ -50,13 +50,14 @@
 - In code, adding a ruling that contradicts an earlier one fails, and leaves the pair forbidden,
   whichever ruling came first. The rest of the table can still be used.
 - A table may repeat a ruling. A class that an item repeats counts once.
-- In a file, spaces around a name, blank rows and a byte-order mark are ignored, and so is the case of
-  the header and of a ruling.
+- In a file, spaces and tabs around a name, blank rows and a byte-order mark are ignored, and so is the
+  case of the header and of a ruling.
 - In a file, each name needs a letter or a digit, of any script. So a ditto mark, a dash or a cell
   that only looks empty is an error, even as a subsidiary class or an `inside`. A table's `*` isn't a name.
 - In a file, no name may have a control character, and no class may have a semicolon.
   A line break in a cell is refused even at its start or end, since stray quotes, such as ditto marks,
-  may have swallowed a row.
+  may have swallowed a row. U+2028, U+2029, U+0085, a vertical tab and a form feed count as line breaks,
+  in the header and in a ruling too, and a row that has only one of them isn't blank.
 - Only the first problem that's found in the files is reported, with its line. The table is read first,
   then any list of units, and then the load. A file's first byte that isn't UTF-8 comes ahead of its other
   problems. Lines are counted by their LFs.

@@ -179,8 +179,8 @@ reading the right files in full, and noticing that a read or a write has failed.
 - That a good list is accepted, which entry a bad one's failure names, and that the outermost units,
   and those directly inside each unit, keep the list's order. Every way to nest five units is compared
   with a plain version.
-- That a file is rejected if it repeats its header, if stray quotes have swallowed a row, or if a name
-  is unprintable or has no letter or digit, as with a `*` in a load or a list.
+- That a file is rejected if it repeats its header, if stray quotes have swallowed a row, if a cell has a
+  line break, or if a name is unprintable or has no letter or digit, as with a `*` in a load or a list.
 - That a file is rejected if two units of a load or a list, or two of a table's classes, differ only in
   case, spaces, invisible characters, the style of a dash or a quote, or Unicode form. Other look-alikes,
   such as a Latin and a Cyrillic letter or a mark that only looks like a quote or a dash, aren't caught,

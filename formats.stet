@@ -187,8 +187,11 @@ fn split_classes(cell: Str) -> List<Text> {
 // Removes the spaces around a name. A line break stays for `check_name` to refuse, since it may be
 // the only sign that stray quotes have swallowed a row.
 fn trimmed(name: Str) -> Text {
-  unicode.trim_where(name, c => c.is_space() and c is not '\n' | '\r')
+  unicode.trim_where(name, c => c.is_space() and not is_line_break(c))
 }
+
+// The range has LF, the vertical tab, the form feed and CR.
+fn is_line_break(c: Char) -> Bool { c is '\n'..='\r' | '\u{85}' | '\u{2028}' | '\u{2029}' }
 
 // Returns the rows below the header, apart from blank ones. The header has to have just these
 // columns, since one that we ignored might hold a hazard.
