@@ -1,12 +1,7 @@
 # Notes
 
 ## Open questions about the spec
-- **Should a `*` row give way to a row that disagrees with it?** The ticket shows `general,*,allowed`
-  beside `*,explosive,forbidden`, but doesn't say what general cargo with explosives then gets: the first
-  row allows that pair, and the second forbids it. Such a table is rejected, like any that contradicts
-  itself, and as it would be with the rows written out. So a table can't have both an allowing and a
-  forbidding `*` row, nor an exception to either, and one of those two classes still needs a row for each
-  class. Letting `forbidden` win would accept the table, but would hide a row that's wrong.
+None.
 
 ## Rules that must always hold
 1. A unit never passes if two items anywhere inside it have hazards that the table doesn't allow
@@ -37,7 +32,7 @@
   earlier or later, including the row's other class. `5.*` is an ordinary name. A row with `*` for both
   classes is an error, and so is a `*` in a load or a list of units.
 - A `*` row counts as if its pairs were written out in its place. So a contradiction is reported at the
-  later of the two rows, and names two real classes.
+  later of the two rows, and names two real classes. No row gives way to another.
 - In code, `*` is a class like any other, and a file's `*` row doesn't cover a class that's added later.
 - A file is rejected if two units of a load or a list, or two classes of a table, differ only in case,
   spaces, invisible characters, the style of a dash or a quote, or Unicode form, since that could hide a
@@ -65,7 +60,6 @@
   listed, or a unit that's inside itself (at the first row that's part of any loop). They're looked for
   in that order. With a list, a row of the load is bad if its unit isn't listed, in just that spelling.
 - Giving `--units` twice is an error, since one of the lists would be ignored.
-- A file needn't show that it's complete, so one that's cut off after a row is checked as it stands.
 - A table with only its header lists no pairs, and a list with only its header has no units. A load with
   only its header has no items, and exits with 0. A file with no header is an error, and so is one that
   repeats its header, even with the columns in another order.

@@ -55,6 +55,9 @@ When spellings are compared, every quote and apostrophe is the same mark, single
 a row count as one. So `“A”` beside `«A»` is rejected, and so is `20'` beside `20"`, but `A` and `A'` are two
 names. Other marks that only look like quotes or dashes, such as `ˈ`, `❝` and `˗`, aren't caught.
 
+**A file that's cut short, even within a row, may pass.** Nothing in a file shows that it's complete, so
+what's left is checked as it stands. A load that's cut just before a subsidiary class loses that hazard.
+
 ### Units inside units
 
 `--units` names a file that has a row for each unit, in any order. `inside` is blank, or names the unit
@@ -103,6 +106,9 @@ A verdict's `refusals` each give two items, their classes and a reason, as
 items. To read the CSV formats, import `freight/segregation/formats`, and call `read_table` and
 `read_load`. A `*` is only special in a table's text. In code it's a class like any other, and a class that
 you add after reading the table isn't covered by its `*` rows.
+
+**An item that your program failed to add isn't checked.** `load.add` fails with `DuplicateItem` if the unit
+already has an item of that name. If you catch that and carry on, the unit may pass without the item.
 
 For units inside units, build the list with `Units.of`, and call `check_nested(rules, units, load)`, as
 [examples/containers.stet](examples/containers.stet) shows. They fail with `BadUnitList` and
