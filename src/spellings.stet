@@ -22,8 +22,9 @@ pub fn Spellings.add(edit self, name: Str) fails Respelled {
   normal = unicode.nfkc(name)
   if not normal.contains(acute) { return @add_reading(name, normal) }
 
-  // NFKC writes ´ as a space and a combining accent. So "e´" may mean "e'", or "é" with a stray
-  // space. Those two are different names, so no single key could match both.
+  // NFKC writes ´ as a space and a combining accent. After an e, those may mean "e'", or "é" with a
+  // stray space. These are different names, so no single key could match both. Where ´ itself was
+  // typed, it's an apostrophe in both readings.
   @add_reading(name, normal.split(' ').map(with_leading_apostrophe).join(""))
   @add_reading(name, unicode.nfkc(name.replace("\u{b4}", "'")))
 }
@@ -46,7 +47,7 @@ fn with_leading_apostrophe(word: Str) -> Text {
   if unicode.nfkc("{acute}{before}") == "{before}{acute}" { "'{before}{rest}" } else { word }
 }
 
-// The reading has to be in NFKC.
+// The reading has already been through NFKC.
 fn key_of(reading: Str) -> Text {
   var plain = ""
   for c in reading.chars {
