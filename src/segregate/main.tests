@@ -1,45 +1,83 @@
 // These tests run the real main on a simulated machine.
 import server/scenarios { CommandResult, run_command, write_file }
+import ../helpers { file_of, load_header, quoted, table_header, too_alike, units_header }
 
-const rules_csv = "first,second,ruling\ngas,toxic,allowed\ngas,acid,forbidden\n"
-
-// Runs the command with the table above, on a load that has these rows.
-fn expect_run(arguments: Str, rows: Str, expected: CommandResult) {
-  scenarios.run(main, autostart: false, files: [("table", rules_csv)], () => {
-    write_file("load", "unit,item,primary,subsidiary\n{rows}")
-    write_file("binary", [0xff, 0xfe])
-    expect run_command(arguments) == expected
-  })
+// Runs the command on files called table, load and units, which have these rows under their
+// headers, with " / " between them. Unless there are other arguments, it's given each of the files.
+fn run_on(rules: Str, load: Str, units: Str? = none, arguments: Str? = none) -> CommandResult {
+  var files = Files()
+  files["table"] = file_of(table_header, rules).into_bytes()
+  files["load"] = file_of(load_header, load).into_bytes()
+  if units is some(rows) { files["units"] = file_of(units_header, rows).into_bytes() }
+  run_on_files(files, arguments)
 }
 
-test "it exits with 0 if every unit passes" with scenarios {
-  expect_run("table load", "P1,tank,gas,\nP1,jar,toxic,\n", CommandResult {
-    stdout: "P1: ok\n1 unit checked, 0 refused\n",
+type Files = Map<Text, List<u8>>
+
+// The same, for a test that has to choose every byte.
+fn run_on_files(files: Files, arguments: Str? = none) -> CommandResult {
+  each_file = if files.has("units") { "--units units table load" } else { "table load" }
+  var outcome: CommandResult? = none
+  scenarios.run(main, autostart: false, () => {
+    for name, contents in files { write_file(name, contents) }
+    outcome = run_command(arguments else each_file)
   })
+
+  outcome else panic("the command was run")
+}
+
+fn reported(exit_code: u8, report: Str) -> CommandResult {
+  CommandResult { exit_code, stdout: "{report}\n" }
+}
+
+fn rejected(message: Str) -> CommandResult {
+  CommandResult { exit_code: 2, stderr: "segregate: {message}\n" }
+}
+
+// Each table is named for the rulings that set it apart.
+const gas_with_toxic = "gas,toxic,allowed / gas,acid,forbidden"
+const no_fuel_with_bleach = "flammable,oxidizer,forbidden"
+const fuel_with_fuel: Text = "{no_fuel_with_bleach} / flammable,flammable,allowed"
+
+const toxic_with_others: Text =
+  "{fuel_with_fuel} / flammable,toxic,allowed / oxidizer,toxic,allowed"
+
+const general_with_all: Text = "general,*,allowed / {fuel_with_fuel}"
+
+const two_pallets = "C1, / P1,C1 / P2,C1"
+const fuel_and_bleach = "P1,fuel,flammable, / P2,bleach,oxidizer,"
+
+const one_pallet_passes = "P1: ok\n1 unit checked, 0 refused"
+const both_pallets_pass = "P1: ok\nP2: ok\n2 units checked, 0 refused"
+const container_is_refused = """
+  C1: REFUSED
+    forbidden: fuel (flammable) in P1 with bleach (oxidizer) in P2
+    P1: ok
+    P2: ok
+  3 units checked, 1 refused
+  """
+
+test "it exits with 0 if every unit passes" with scenarios {
+  expect run_on(gas_with_toxic, "P1,tank,gas, / P1,jar,toxic,") == reported(0, one_pallet_passes)
 }
 
 test "an empty load has nothing to refuse" with scenarios {
-  expect_run("table load", "", CommandResult { stdout: "0 units checked, 0 refused\n" })
+  expect run_on(gas_with_toxic, "") == reported(0, "0 units checked, 0 refused")
 }
 
 test "it lists every refusal, and exits with 1" with scenarios {
-  expect_run("table load", "P1,tank,gas,\nP2,tin,acid,\nP1,jar,toxic,acid;gas\n", CommandResult {
-    exit_code: 1,
-    stdout: """
+  load = "P1,tank,gas, / P2,tin,acid, / P1,jar,toxic,acid;gas"
+  expect run_on(gas_with_toxic, load) == reported(1, """
       P1: REFUSED
         forbidden: tank (gas) with jar (acid)
         unlisted: tank (gas) with jar (gas)
       P2: ok
       2 units checked, 1 refused
-
-      """,
-  })
+      """)
 }
 
 test "one name may stand in two units" with scenarios {
-  expect_run("table load", "P1,tank,gas,\nP2,tank,acid,\n", CommandResult {
-    stdout: "P1: ok\nP2: ok\n2 units checked, 0 refused\n",
-  })
+  expect run_on(gas_with_toxic, "P1,tank,gas, / P2,tank,acid,") == reported(0, both_pallets_pass)
 }
 
 test "bad input gives no verdicts, and exits with 2" with scenarios {
@@ -47,12 +85,31 @@ test "bad input gives no verdicts, and exits with 2" with scenarios {
     ("table load", `load: line 3: there's already an item called "tank"`),
     ("load table", "load: line 1: expected the header first,second,ruling"),
     ("table missing", "missing: no such file or folder"),
-    ("binary load", "binary: line 1: it isn't UTF-8 text"),
   )
-  expect_run(arguments, "P1,tank,gas,\nP1,tank,gas,\n", CommandResult {
-    exit_code: 2,
-    stderr: "segregate: {message}\n",
-  })
+  expect run_on(gas_with_toxic, "P1,tank,gas, / P1,tank,gas,", arguments: arguments)
+    == rejected(message)
+}
+
+test "a table that isn't text at all is rejected at its first line" with scenarios {
+  expect_not_utf8("table", [0xff, 0xfe], 1)
+}
+
+test "the list may be named before or after the other files" with scenarios {
+  arguments = each("--units units table load", "table load --units units")
+  expect run_on(toxic_with_others, fuel_and_bleach, units: two_pallets, arguments: arguments)
+    == reported(1, container_is_refused)
+}
+
+test "a list that can't be read isn't taken for no list" with scenarios {
+  arguments = "table load --units missing"
+  expect run_on(toxic_with_others, fuel_and_bleach, units: two_pallets, arguments: arguments)
+    == rejected("missing: no such file or folder")
+}
+
+test "a second list doesn't replace the first" with scenarios {
+  arguments = "table load --units units --units units"
+  expect run_on(toxic_with_others, fuel_and_bleach, units: two_pallets, arguments: arguments)
+    == rejected("--units was given twice (see --help)")
 }
 
 // The generated files use few classes and units, so that they often meet.
@@ -88,7 +145,7 @@ fn Rule.covers(self, a: Class, b: Class) -> Bool {
 fn Style.row(self, cells: [Str]) -> Text {
   written = cells.map(cell => {
     padded = "{@padding}{cell}{@padding}"
-    if cell.has(',') { "\"{padded.replace("\"", "\"\"")}\"" } else { padded }
+    if cell.has(',') { quoted(padded) } else { padded }
   })
 
   "{written.join(",")}{@line_end}"
@@ -159,7 +216,7 @@ fn Rule.contradicts(self, others: [Rule]) -> Bool {
   others.any(other => other.covers(@first, @second) and other.is_allowed != @is_allowed)
 }
 
-fn run_on(rules: [Rule], placed: [Placed], style: Style) -> CommandResult {
+fn run_generated(rules: [Rule], placed: [Placed], style: Style) -> CommandResult {
   write_file("table", table_file(rules, style))
   write_file("load", load_file(placed, style))
   run_command("table load")
@@ -176,13 +233,13 @@ test "generated files get the model's report and exit code" (
       if not rule.contradicts(rules) { rules.push(rule) }
     }
 
-    expect run_on(rules, placed, style) == expected_report(rules, placed)
+    expect run_generated(rules, placed, style) == expected_report(rules, placed)
 
     // One row that contradicts the others takes away every verdict.
     if drawn.first_where(rule => rule.contradicts(rules)) is some(rule) {
       line = table_file(rules, style).count("\n") + 1
       pair = "\"{rule.first.label}\" with \"{rule.second.label}\""
-      expect run_on(rules + [rule], placed, style) == CommandResult {
+      expect run_generated(rules + [rule], placed, style) == CommandResult {
         exit_code: 2,
         stderr: "segregate: table: line {line}: {pair} is both allowed and forbidden\n",
       }
@@ -192,52 +249,19 @@ test "generated files get the model's report and exit code" (
 
 // With a list of units.
 
-const freight_rules = """
-  first,second,ruling
-  flammable,flammable,allowed
-  flammable,toxic,allowed
-  flammable,oxidizer,forbidden
-  oxidizer,toxic,allowed
-  """
-
-// Runs the command with the table above, on these rows, which have " / " between them.
-fn expect_nested(units: Str, load: Str, expected: CommandResult, option: Str = "--units units") {
-  scenarios.run(main, autostart: false, files: [("table", freight_rules)], () => {
-    write_file("units", "unit,inside\n{units.replace(" / ", "\n")}")
-    write_file("load", "unit,item,primary,subsidiary\n{load.replace(" / ", "\n")}")
-    expect run_command("table load {option}") == expected
-  })
-}
-
-fn reported(exit_code: u8, report: Str) -> CommandResult {
-  CommandResult { exit_code, stdout: "{report}\n" }
-}
-
-fn rejected(message: Str) -> CommandResult {
-  CommandResult { exit_code: 2, stderr: "segregate: {message}\n" }
-}
-
-const two_pallets = "C1, / P1,C1 / P2,C1"
-const fuel_and_bleach = "P1,fuel,flammable, / P2,bleach,oxidizer,"
-const both_pallets_pass = "P1: ok\nP2: ok\n2 units checked, 0 refused"
-
 test "two pallets that share a container are checked together" with scenarios {
-  expect_nested(two_pallets, fuel_and_bleach, reported(1, """
-    C1: REFUSED
-      forbidden: fuel (flammable) in P1 with bleach (oxidizer) in P2
-      P1: ok
-      P2: ok
-    3 units checked, 1 refused
-    """))
+  expect run_on(toxic_with_others, fuel_and_bleach, units: two_pallets)
+    == reported(1, container_is_refused)
 }
 
 test "without the option, two pallets aren't checked together" with scenarios {
   load = each(fuel_and_bleach, "P1,bait,toxic, / P2,bait,toxic,")
-  expect_nested(two_pallets, load, reported(0, both_pallets_pass), option: "")
+  expect run_on(toxic_with_others, load) == reported(0, both_pallets_pass)
 }
 
 test "pallets that travel apart pass, and an empty unit says so" with scenarios {
-  expect_nested("P2,C2 / C2, / C1, / P3,C1 / Box,P3 / P1,C1", fuel_and_bleach, reported(0, """
+  units = "P2,C2 / C2, / C1, / P3,C1 / Box,P3 / P1,C1"
+  expect run_on(toxic_with_others, fuel_and_bleach, units: units) == reported(0, """
     C2: ok
       P2: ok
     C1: ok
@@ -245,23 +269,24 @@ test "pallets that travel apart pass, and an empty unit says so" with scenarios 
         Box: ok (empty)
       P1: ok
     6 units checked, 0 refused
-    """))
+    """)
 }
 
 test "a clash within one pallet is listed once" with scenarios {
   load = "P1,fuel,flammable, / P2,bait,toxic, / P1,bleach,oxidizer,"
-  expect_nested(two_pallets, load, reported(1, """
+  expect run_on(toxic_with_others, load, units: two_pallets) == reported(1, """
     C1: REFUSED
       P1: REFUSED
         forbidden: fuel (flammable) with bleach (oxidizer)
       P2: ok
     3 units checked, 2 refused
-    """))
+    """)
 }
 
 test "three levels are checked, with loose items first" with scenarios {
   load = "Box,etchant,toxic,oxidizer / P1,fuel,flammable, / P2,paint,flammable, / C1,bait,toxic,"
-  expect_nested("C1, / P2,C1 / P1,C1 / Box,P1", load, reported(1, """
+  units = "C1, / P2,C1 / P1,C1 / Box,P1"
+  expect run_on(toxic_with_others, load, units: units) == reported(1, """
     C1: REFUSED
       unlisted: bait (toxic) with etchant (toxic) in Box
       forbidden: paint (flammable) in P2 with etchant (oxidizer) in Box
@@ -270,17 +295,18 @@ test "three levels are checked, with loose items first" with scenarios {
         forbidden: fuel (flammable) with etchant (oxidizer) in Box
         Box: ok
     4 units checked, 2 refused
-    """))
+    """)
 }
 
 test "items that share a name are checked against each other" with scenarios {
-  expect_nested(two_pallets, "P1,bait,toxic, / P2,bait,toxic,", reported(1, """
-    C1: REFUSED
-      unlisted: bait (toxic) in P1 with bait (toxic) in P2
-      P1: ok
-      P2: ok
-    3 units checked, 1 refused
-    """))
+  load = "P1,bait,toxic, / P2,bait,toxic,"
+  expect run_on(toxic_with_others, load, units: two_pallets) == reported(1, """
+      C1: REFUSED
+        unlisted: bait (toxic) in P1 with bait (toxic) in P2
+        P1: ok
+        P2: ok
+      3 units checked, 1 refused
+      """)
 }
 
 test "a bad list, or a load that doesn't keep to it, gives no verdicts" with scenarios {
@@ -302,21 +328,7 @@ test "a bad list, or a load that doesn't keep to it, gives no verdicts" with sce
     ("P1,C1 / C1,C2 / C2,C1", fuel, `units: line 3: "C1" is inside itself`),
     ("P1, / C1,C1", fuel, `units: line 3: "C1" is inside itself`),
   )
-  expect_nested(units, load, rejected(message))
-}
-
-test "a list that can't be read isn't taken for no list" with scenarios {
-  expect_nested(
-    two_pallets,
-    fuel_and_bleach,
-    rejected("missing: no such file or folder"),
-    option: "--units missing",
-  )
-}
-
-test "a second list doesn't replace the first" with scenarios {
-  expected = rejected("--units was given twice (see --help)")
-  expect_nested(two_pallets, fuel_and_bleach, expected, option: "--units units --units units")
+  expect run_on(toxic_with_others, load, units: units) == rejected(message)
 }
 
 // A generated unit can only be inside one that was drawn before it, so there's no loop. `rank`
@@ -440,61 +452,40 @@ test "generated units inside units get the model's report and exit code" (
 
 // With a * row in the table.
 
-const table_a = "general,*,allowed / flammable,oxidizer,forbidden / flammable,flammable,allowed"
-
-// Runs the command on these rows, which have " / " between them, and with a list if there are
-// units.
-fn expect_with_table(rules: Str, load: Str, expected: CommandResult, units: Str = "") {
-  scenarios.run(main, autostart: false, () => {
-    write_file("table", "first,second,ruling\n{rules.replace(" / ", "\n")}")
-    write_file("units", "unit,inside\n{units.replace(" / ", "\n")}")
-    write_file("load", "unit,item,primary,subsidiary\n{load.replace(" / ", "\n")}")
-    expect run_command(if units == "" { "table load" } else { "--units units table load" })
-      == expected
-  })
-}
-
 test "general cargo travels with each class, and with itself" with scenarios {
-  rules =
-    each(table_a, "flammable,oxidizer,forbidden / flammable,flammable,allowed / *,general,allowed")
+  rules = each(general_with_all, "{fuel_with_fuel} / *,general,allowed")
   first_pallet = "P1,towels,general, / P1,fuel,flammable,"
   second_pallet = "P2,soap,general, / P2,bleach,oxidizer, / P2,rags,general,"
-  expect_with_table(rules, "{first_pallet} / {second_pallet}", reported(0, both_pallets_pass))
+  expect run_on(rules, "{first_pallet} / {second_pallet}") == reported(0, both_pallets_pass)
 }
 
 test "explosives travel with nothing" with scenarios {
   load =
     "P1,flares,explosive, / P1,solvent,flammable,toxic / P2,flares,explosive, / P2,caps,explosive,"
-  expect_with_table("flammable,toxic,allowed / *,explosive,forbidden", load, reported(1, """
+  expect run_on("flammable,toxic,allowed / *,explosive,forbidden", load) == reported(1, """
     P1: REFUSED
       forbidden: flares (explosive) with solvent (flammable)
       forbidden: flares (explosive) with solvent (toxic)
     P2: REFUSED
       forbidden: flares (explosive) with caps (explosive)
     2 units checked, 2 refused
-    """))
+    """)
 }
 
 test "a * row covers neither a mistyped class nor a pair of two others" with scenarios {
   load = "P1,towels,general, / P1,fuel,flamable, / P2,bleach,oxidizer, / P2,peroxide,oxidizer,"
-  expect_with_table(table_a, load, reported(1, """
+  expect run_on(general_with_all, load) == reported(1, """
     P1: REFUSED
       unlisted: towels (general) with fuel (flamable)
     P2: REFUSED
       unlisted: bleach (oxidizer) with peroxide (oxidizer)
     2 units checked, 2 refused
-    """))
+    """)
 }
 
 test "a * row covers two pallets that share a container" with scenarios {
-  expected = reported(1, """
-    C1: REFUSED
-      forbidden: fuel (flammable) in P1 with bleach (oxidizer) in P2
-      P1: ok
-      P2: ok
-    3 units checked, 1 refused
-    """)
-  expect_with_table(table_a, "P1,towels,general, / {fuel_and_bleach}", expected, units: two_pallets)
+  expect run_on(general_with_all, "P1,towels,general, / {fuel_and_bleach}", units: two_pallets)
+    == reported(1, container_is_refused)
 }
 
 test "a * that's misplaced or contradicted gives no verdicts" with scenarios {
@@ -504,35 +495,30 @@ test "a * that's misplaced or contradicted gives no verdicts" with scenarios {
       fuel_and_bleach,
       "table: line 3: only one of the two classes may be *",
     ),
-    (table_a, "P1,fuel,flammable,*", "load: line 2: a subsidiary class has no letter or digit"),
+    (
+      general_with_all,
+      "P1,fuel,flammable,*",
+      "load: line 2: a subsidiary class has no letter or digit",
+    ),
     (
       "general,*,allowed / *,explosive,forbidden",
       "P1,towels,general, / P1,flares,explosive,",
       `table: line 3: "general" with "explosive" is both allowed and forbidden`,
     ),
   )
-  expect_with_table(rules, load, rejected(message), units: each("", two_pallets))
+  expect run_on(rules, load, units: each(none, two_pallets)) == rejected(message)
 }
 
 // With names that are alike, and files that are slightly wrong.
-
-const fuel_rule = "flammable,oxidizer,forbidden"
-
-fn quoted(cell: Str) -> Text { "\"{cell.replace("\"", "\"\"")}\"" }
 
 fn fuel_and_bleach_in(first: Str, second: Str) -> Text {
   "{quoted(first)},fuel,flammable, / {quoted(second)},bleach,oxidizer,"
 }
 
-fn too_alike(file: Str, earlier: Str, later: Str) -> CommandResult {
-  rejected(
-    "{file}: line 3: \"{later}\" and \"{earlier}\" are too alike: spell them the same, or rename one"
-  )
-}
-
 fn expect_units_too_alike(a: Str, b: Str) {
   (first, second) = each((a, b), (b, a))
-  expect_with_table(fuel_rule, fuel_and_bleach_in(first, second), too_alike("load", first, second))
+  expect run_on(no_fuel_with_bleach, fuel_and_bleach_in(first, second))
+    == rejected("load: line 3: {too_alike(second, first)}")
 }
 
 test "one name in two Unicode forms doesn't split a pallet" with scenarios {
@@ -558,16 +544,17 @@ test "two styles of quote don't split a pallet" with scenarios {
 }
 
 test "a name with a quote isn't the name without it" with scenarios {
-  expected = reported(0, "A: ok\nA': ok\n2 units checked, 0 refused")
-  expect_with_table(fuel_rule, fuel_and_bleach_in("A", "A'"), expected)
+  expect run_on(no_fuel_with_bleach, fuel_and_bleach_in("A", "A'"))
+    == reported(0, "A: ok\nA': ok\n2 units checked, 0 refused")
 }
 
 test "two styles of quote don't hide a contradiction, or a unit that's listed twice"
     with scenarios {
   rules = "class “A”,toxic,allowed / class «A»,toxic,forbidden"
-  expect_with_table(rules, fuel_and_bleach, too_alike("table", "class “A”", "class «A»"))
-  expected = too_alike("units", "Pallet “A”", "Pallet «A»")
-  expect_with_table(fuel_rule, "", expected, units: "Pallet “A”, / Pallet «A»,")
+  expect run_on(rules, fuel_and_bleach)
+    == rejected("table: line 3: {too_alike("class «A»", "class “A”")}")
+  expect run_on(no_fuel_with_bleach, "", units: "Pallet “A”, / Pallet «A»,")
+    == rejected("units: line 3: {too_alike("Pallet «A»", "Pallet “A”")}")
 }
 
 test "a row that's commented out lets no goods through" with scenarios {
@@ -578,38 +565,42 @@ test "a row that's commented out lets no goods through" with scenarios {
     ("general,*,allowed / #*,explosive,forbidden", "first"),
     ("flammable,toxic,allowed / toxic,#3,allowed", "second"),
   )
-  expected = rejected("table: line 3: the {which} class begins with #, but a table has no comments")
-  expect_with_table(rules, "P1,towels,general, / P1,flares,explosive,", expected)
+  expect run_on(rules, "P1,towels,general, / P1,flares,explosive,")
+    == rejected("table: line 3: the {which} class begins with #, but a table has no comments")
 }
 
 test "a # is ordinary later in a class, and anywhere in a load" with scenarios {
   load = "#1,#2 drum,class #3, / #1,bait,toxic, / #2,fuel,#3, / #2,bait,toxic,"
-  expect_with_table("class #3,toxic,allowed", load, reported(1, """
+  expect run_on("class #3,toxic,allowed", load) == reported(1, """
     #1: ok
     #2: REFUSED
       unlisted: fuel (#3) with bait (toxic)
     2 units checked, 1 refused
-    """))
+    """)
 }
 
 const good_files = [
-  ("table", "first,second,ruling\nflammable,toxic,allowed\n"),
-  ("units", "unit,inside\nP1,\nP2,\n"),
-  ("load", "unit,item,primary,subsidiary\nP1,fuel,flammable,\n"),
+  ("table", "{table_header}flammable,toxic,allowed\n"),
+  ("units", "{units_header}P1,\nP2,\n"),
+  ("load", "{load_header}P1,fuel,flammable,\n"),
 ]
 
-fn write_good_files_but(file: Str, contents: [u8]) {
-  for (name, text) in good_files { write_file(name, text) }
-  write_file(file, contents)
+fn good_files_but(file: Str, contents: [u8]) -> Files {
+  var files = Files()
+  for (name, text) in good_files {
+    files[name] = if name == file { contents } else { text.bytes }
+  }
+
+  files
 }
 
 fn expect_not_utf8(file: Str, contents: [u8], line: Int) {
-  scenarios.run(main, autostart: false, () => {
-    write_good_files_but(file, contents)
-    expected = rejected("{file}: line {line}: it isn't UTF-8 text")
-    expect run_command("--units units table load") == expected
-    if file != "units" { expect run_command("table load") == expected }
-  })
+  files = good_files_but(file, contents)
+  expected = rejected("{file}: line {line}: it isn't UTF-8 text")
+  expect run_on_files(files) == expected
+  if file != "units" {
+    expect run_on_files(files, arguments: "table load") == expected
+  }
 }
 
 test "a file that's saved as Windows-1252 is rejected at its first accent" with scenarios {
@@ -648,14 +639,11 @@ test "whatever bytes get into a file, an error in its contents gives its line" (
     return expect_not_utf8(file, contents, i + 1)
   }
 
-  scenarios.run(main, autostart: false, () => {
-    write_good_files_but(file, contents)
-    run = run_command("--units units table load")
-    if run.exit_code != 2 { return }
-    [_, named, place, ..] = run.stderr.split_text(": ").list() else panic("{run.stderr}")
-    expect good_files.any(((name, _)) => name == named)
-    expect place.strip_prefix("line ") is some(number) and number.to_int() is some(1..)
-  })
+  run = run_on_files(good_files_but(file, contents))
+  if run.exit_code != 2 { return }
+  [_, named, place, ..] = run.stderr.split_text(": ").list() else panic("{run.stderr}")
+  expect good_files.any(((name, _)) => name == named)
+  expect place.strip_prefix("line ") is some(number) and number.to_int() is some(1..)
 }
 
 // A load's row with this at the edge of a cell, and what an error calls that cell.
@@ -669,11 +657,11 @@ fn row_with_edge(x: Str) -> (Text, Text) {
 
 test "a line break of any kind is refused at a cell's edge" with scenarios {
   (load, what) = row_with_edge(each("\u{2028}", "\u{2029}", "\u{85}", "\u{b}", "\u{c}"))
-  expected = rejected("load: line 2: {what} has a line break or another control character")
-  expect_with_table(fuel_rule, load, expected)
+  expect run_on(no_fuel_with_bleach, load)
+    == rejected("load: line 2: {what} has a line break or another control character")
 }
 
 test "a tab or a no-break space is ignored at a cell's edge" with scenarios {
   (load, _) = row_with_edge(each("\t", "\u{a0}"))
-  expect_with_table(fuel_rule, load, reported(0, "P1: ok\n1 unit checked, 0 refused"))
+  expect run_on(no_fuel_with_bleach, load) == reported(0, one_pallet_passes)
 }
