@@ -1,6 +1,7 @@
 // These tests run the real main on a simulated machine.
 import server/scenarios { CommandResult, run_command, write_file }
 import ../helpers { file_of, load_header, quoted, table_header, too_alike, units_header }
+import ./model { Crates, Rule, Shipment, SmallCargo, SmallLoad, Style }
 
 // Runs the command on files called table, load and units, which have these rows under their
 // headers, with " / " between them. Unless there are other arguments, it's given each of the files.
@@ -112,141 +113,6 @@ test "a second list doesn't replace the first" with scenarios {
     == rejected("--units was given twice (see --help)")
 }
 
-// The generated files use few classes and units, so that they often meet.
-table Class | label: Str {
-  gas       | "gas"
-  acid      | "acid, \"weak\""
-  toxic     | "très toxique"
-}
-
-table UnitName | label: Str {
-  pallet       | "Pallet 2"
-  crate        | "Crate, 1"
-  hold         | "Hold"
-}
-
-table Style   | start: Str | padding: Str | line_end: Str {
-  plain       | ""         | ""           | "\n"
-  spreadsheet | "\u{feff}" | ""           | "\r\n,,\r\n"
-  by_hand     | "\n"       | " \u{a0}"    | "\n\n"
-}
-
-data Rule { first: Class, second: Class, is_allowed: Bool }
-type Subsidiary = List<Class> where it.size <= 4
-data Placed { unit: UnitName, primary: Class, subsidiary: Subsidiary }
-
-// The model is slow. test/run.sh has large loads.
-type SmallLoad = List<Placed> where it.size <= 16
-
-fn Rule.covers(self, a: Class, b: Class) -> Bool {
-  (@first, @second) == (a, b) or (@first, @second) == (b, a)
-}
-
-fn Style.row(self, cells: [Str]) -> Text {
-  written = cells.map(cell => {
-    padded = "{@padding}{cell}{@padding}"
-    if cell.has(',') { quoted(padded) } else { padded }
-  })
-
-  "{written.join(",")}{@line_end}"
-}
-
-fn table_file(rules: [Rule], style: Style) -> Text {
-  var text = "{style.start}{style.row(["first", "second", "ruling"])}"
-  for rule in rules {
-    word = if rule.is_allowed { "allowed" } else { "forbidden" }
-    text.add(style.row([rule.first.label, rule.second.label, word]))
-  }
-
-  text
-}
-
-// The names count down, so that their order isn't the order of the rows.
-fn item_name(row: Int) -> Text { "drum {9999 - row}" }
-
-fn load_file(placed: [Placed], style: Style) -> Text {
-  var text = "{style.start}{style.row(["unit", "item", "primary", "subsidiary"])}"
-  for i, x in placed {
-    subsidiary = x.subsidiary.map(class => class.label).join(";{style.padding}")
-    text.add(style.row([x.unit.label, item_name(i), x.primary.label, subsidiary]))
-  }
-
-  text
-}
-
-// The report's lines for one unit's clashes, from the spec's words.
-fn clash_lines(rules: [Rule], placed: [Placed], unit: UnitName) -> List<Text> {
-  var lines = List<Text>()
-  for i, x in placed {
-    for j, y in placed {
-      if i >= j or x.unit != unit or y.unit != unit { continue }
-      for a in [x.primary] + x.subsidiary {
-        for b in [y.primary] + y.subsidiary {
-          listed = rules.filter(rule => rule.covers(a, b))
-          pair = "{item_name(i)} ({a.label}) with {item_name(j)} ({b.label})"
-          if listed.is_empty() { lines.push_unique("  unlisted: {pair}\n") }
-          if listed.any(rule => not rule.is_allowed) { lines.push_unique("  forbidden: {pair}\n") }
-        }
-      }
-    }
-  }
-
-  lines
-}
-
-fn expected_report(rules: [Rule], placed: [Placed]) -> CommandResult {
-  var stdout = "", units = List<UnitName>(), refused = 0
-  for x in placed { units.push_unique(x.unit) }
-  for unit in units {
-    lines = clash_lines(rules, placed, unit)
-    if lines.is_empty() {
-      stdout.add("{unit.label}: ok\n")
-    } else {
-      stdout.add("{unit.label}: REFUSED\n{lines.join("")}")
-      refused += 1
-    }
-  }
-
-  noun = if units.size == 1 { "unit" } else { "units" }
-  stdout.add("{units.size} {noun} checked, {refused} refused\n")
-  CommandResult { exit_code: if refused == 0 { 0 } else { 1 }, stdout }
-}
-
-fn Rule.contradicts(self, others: [Rule]) -> Bool {
-  others.any(other => other.covers(@first, @second) and other.is_allowed != @is_allowed)
-}
-
-fn run_generated(rules: [Rule], placed: [Placed], style: Style) -> CommandResult {
-  write_file("table", table_file(rules, style))
-  write_file("load", load_file(placed, style))
-  run_command("table load")
-}
-
-test "generated files get the model's report and exit code" (
-  drawn: List<Rule>,
-  placed: SmallLoad,
-  style: Style,
-) with scenarios {
-  scenarios.run(main, autostart: false, () => {
-    var rules = List<Rule>()
-    for rule in drawn {
-      if not rule.contradicts(rules) { rules.push(rule) }
-    }
-
-    expect run_generated(rules, placed, style) == expected_report(rules, placed)
-
-    // One row that contradicts the others takes away every verdict.
-    if drawn.first_where(rule => rule.contradicts(rules)) is some(rule) {
-      line = table_file(rules, style).count("\n") + 1
-      pair = "\"{rule.first.label}\" with \"{rule.second.label}\""
-      expect run_generated(rules + [rule], placed, style) == CommandResult {
-        exit_code: 2,
-        stderr: "segregate: table: line {line}: {pair} is both allowed and forbidden\n",
-      }
-    }
-  })
-}
-
 // With a list of units.
 
 test "two pallets that share a container are checked together" with scenarios {
@@ -329,125 +195,6 @@ test "a bad list, or a load that doesn't keep to it, gives no verdicts" with sce
     ("P1, / C1,C1", fuel, `units: line 3: "C1" is inside itself`),
   )
   expect run_on(toxic_with_others, load, units: units) == rejected(message)
-}
-
-// A generated unit can only be inside one that was drawn before it, so there's no loop. `rank`
-// gives its place in the list.
-data Crate { inside: u8?, rank: u8 }
-type Crates = List<Crate> where 1 <= it.size <= 8
-data Packed { crate: u8, primary: Class, subsidiary: Subsidiary }
-type SmallCargo = List<Packed> where it.size <= 10
-
-// A unit's number is its index in `holders`, and an item's is its row's index in the load.
-data Shipment { rules: List<Rule>, holders: List<Int?>, listed: List<Int>, cargo: List<Packed> }
-
-fn Shipment.of(rules: [Rule], crates: [Crate], cargo: [Packed]) -> Shipment {
-  var consistent = List<Rule>()
-  for rule in rules {
-    if not rule.contradicts(consistent) { consistent.push(rule) }
-  }
-
-  Shipment {
-    rules: consistent,
-    holders: List.filled_by(crates.size, i => if i == 0 {
-      none
-    } else {
-      crates[i].inside.map(n => Int(n) % i)
-    }),
-    listed: List.filled_by(crates.size, i => i).sorted_by(i => crates[i].rank),
-    cargo,
-  }
-}
-
-fn Shipment.unit_of(self, item: Int) -> Int { Int(@cargo[item].crate) % @holders.size }
-
-fn Shipment.loose_in(self, unit: Int) -> List<Int> {
-  List.filled_by(@cargo.size, item => item).filter(item => @unit_of(item) == unit)
-}
-
-// Each unit numbers its own items, so the same names stand in many.
-fn Shipment.name_of(self, item: Int) -> Text {
-  item_name(@loose_in(@unit_of(item)).count(other => other < item))
-}
-
-fn Shipment.units_file(self, style: Style) -> Text {
-  rows = @listed.map(unit => style.row(["U{unit}", @holders[unit].map(n => "U{n}") else ""]))
-  "{style.start}{style.row(["unit", "inside"])}{rows.join("")}"
-}
-
-fn Shipment.load_file(self, style: Style) -> Text {
-  var text = "{style.start}{style.row(["unit", "item", "primary", "subsidiary"])}"
-  for item, x in @cargo {
-    subsidiary = x.subsidiary.map(class => class.label).join(";")
-    text.add(style.row(["U{@unit_of(item)}", @name_of(item), x.primary.label, subsidiary]))
-  }
-
-  text
-}
-
-// The rest is the report, from the ticket's words.
-
-fn Shipment.directly_in(self, unit: Int?) -> List<Int> {
-  @listed.filter(inner => @holders[inner] == unit)
-}
-
-fn Shipment.items_in(self, unit: Int) -> List<Int> {
-  @loose_in(unit) + @directly_in(unit).flat_map(inner => @items_in(inner))
-}
-
-fn Shipment.mention(self, item: Int, class: Class, unit: Int) -> Text {
-  place = if @unit_of(item) == unit { "" } else { " in U{@unit_of(item)}" }
-  "{@name_of(item)} ({class.label}){place}"
-}
-
-fn Shipment.clashes(self, x: Int, y: Int, unit: Int) -> List<Text> {
-  var lines = List<Text>()
-  for a in [@cargo[x].primary] + @cargo[x].subsidiary {
-    for b in [@cargo[y].primary] + @cargo[y].subsidiary {
-      listed = @rules.filter(rule => rule.covers(a, b))
-      pair = "{@mention(x, a, unit)} with {@mention(y, b, unit)}"
-      if listed.is_empty() { lines.push_unique("unlisted: {pair}") }
-      if listed.any(rule => not rule.is_allowed) { lines.push_unique("forbidden: {pair}") }
-    }
-  }
-
-  lines
-}
-
-fn Shipment.report_on(self, unit: Int) -> List<Text> {
-  items = @items_in(unit)
-  inner_items = @directly_in(unit).map(inner => @items_in(inner))
-  var word = if items.is_empty() { "ok (empty)" } else { "ok" }, below = List<Text>()
-  for i, x in items {
-    for y in items[i + 1..] {
-      lines = @clashes(x, y, unit)
-      if not lines.is_empty() { word = "REFUSED" }
-      if not inner_items.any(inner => inner.has(x) and inner.has(y)) { below.append(lines) }
-    }
-  }
-
-  for inner in @directly_in(unit) { below.append(@report_on(inner)) }
-  ["U{unit}: {word}"] + below.map(line => "  {line}")
-}
-
-test "generated units inside units get the model's report and exit code" (
-  rules: List<Rule>,
-  crates: Crates,
-  cargo: SmallCargo,
-  style: Style,
-) with scenarios {
-  shipment = Shipment.of(rules, crates, cargo)
-  lines = shipment.directly_in(none).flat_map(unit => shipment.report_on(unit))
-  refused = lines.count(line => line.ends_with("REFUSED"))
-  total =
-    "{crates.size} {if crates.size == 1 { "unit" } else { "units" }} checked, {refused} refused"
-  scenarios.run(main, autostart: false, () => {
-    write_file("table", table_file(shipment.rules, style))
-    write_file("units", shipment.units_file(style))
-    write_file("load", shipment.load_file(style))
-    expect run_command("--units units table load")
-      == reported(if refused == 0 { 0 } else { 1 }, "{lines.join("\n")}\n{total}")
-  })
 }
 
 // With a * row in the table.
@@ -664,4 +411,45 @@ test "a line break of any kind is refused at a cell's edge" with scenarios {
 test "a tab or a no-break space is ignored at a cell's edge" with scenarios {
   (load, _) = row_with_edge(each("\t", "\u{a0}"))
   expect run_on(no_fuel_with_bleach, load) == reported(0, one_pallet_passes)
+}
+
+// Generated files, whose reports are compared with those of model.tests.
+
+fn table_and_load(shipment: Shipment, style: Style) -> Files {
+  var files = Files()
+  files["table"] = shipment.table_file(style).into_bytes()
+  files["load"] = shipment.load_file(style).into_bytes()
+  files
+}
+
+test "generated files get the model's report and exit code" (
+  drawn: List<Rule>,
+  placed: SmallLoad,
+  style: Style,
+) with scenarios {
+  var shipment = Shipment.flat(drawn, placed)
+  (exit_code, expected) = shipment.outcome()
+  expect run_on_files(table_and_load(shipment, style)) == reported(exit_code, expected)
+
+  // One row that contradicts the others takes away every verdict.
+  if drawn.first_where(rule => rule.contradicts(shipment.rules)) is some(rule) {
+    line = shipment.table_file(style).count("\n") + 1
+    pair = "\"{rule.first.label}\" with \"{rule.second.label}\""
+    shipment.rules.push(rule)
+    expect run_on_files(table_and_load(shipment, style))
+      == rejected("table: line {line}: {pair} is both allowed and forbidden")
+  }
+}
+
+test "generated units inside units get the model's report and exit code" (
+  rules: List<Rule>,
+  crates: Crates,
+  cargo: SmallCargo,
+  style: Style,
+) with scenarios {
+  shipment = Shipment.nested(rules, crates, cargo)
+  var files = table_and_load(shipment, style)
+  files["units"] = shipment.units_file(style).into_bytes()
+  (exit_code, expected) = shipment.outcome()
+  expect run_on_files(files) == reported(exit_code, expected)
 }
