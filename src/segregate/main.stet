@@ -4,8 +4,9 @@
 import cli
 import formats
 import io
-import segregation { Hazard, NestedHazard, NestedVerdict, Verdict }
+import segregation { Load, Table, Units }
 import system
+import ./report { Verdicts, print_report }
 
 const exit_refused: u8 = 1
 const exit_bad_input: u8 = 2
@@ -28,85 +29,51 @@ Options is cli.Cli {
 data BadInput { message: Text }
 
 fn main() -> u8 {
-  // What's checked is what the readers returned, and what's reported is what the check returned.
-  claim before segregation.check(checked_rules, checked_load) {
-    (any formats.read_table(_) returned rules { identical(rules, checked_rules) })
-      and any formats.read_load(_) returned load { identical(load, checked_load) }
-  }
+  claim before segregation.check(rules, load) { were_read(rules, load) }
+  claim before segregation.check_nested(rules, units, load) { were_read_nested(rules, units, load) }
+  claim before print_report(printed) { came_from_the_check(printed) }
+  claim is_exit_code_of_the_check(result)
 
-  claim before print_report(printed) {
-    any segregation.check(_, _) returned verdicts { printed == verdicts }
-  }
-
-  // Once a load is checked, 0 means just that every unit passes and that the report was written.
-  claim every segregation.check(_, _) returned verdicts {
-    if print_report returned _ {
-      result == if every verdict in verdicts { verdict.refusals.is_empty() } { 0 } else { 1 }
-    } else {
-      result == 3
-    }
-  }
-
-  // The same holds with a list of units.
-  claim before segregation.check_nested(checked_rules, checked_units, checked_load) {
-    (any formats.read_table(_) returned rules { identical(rules, checked_rules) })
-      and (any formats.read_units(_) returned units { identical(units, checked_units) })
-      and any formats.read_load_in(_, _) returned load { identical(load, checked_load) }
-  }
-
-  claim before print_nested_report(printed) {
-    any segregation.check_nested(_, _, _) returned verdicts { printed == verdicts }
-  }
-
-  claim every segregation.check_nested(_, _, _) returned verdicts {
-    if print_nested_report returned _ {
-      result == if every verdict in verdicts { not verdict.has_clash } { 0 } else { 1 }
-    } else {
-      result == 3
-    }
-  }
-
-  // Bad input gets no verdicts, and any other input is checked, against the list if there is one.
-  claim if read_file failed _
-      or formats.read_table failed _
-      or formats.read_load failed _
-      or formats.read_units failed _
-      or formats.read_load_in failed _ {
-    result == 2 and print_report never called and print_nested_report never called
+  // Bad input gets no verdicts, and any other input is checked.
+  claim if input_was_bad() {
+    result == 2 and print_report never called
   } else {
-    cli.read failed _ or any cli.read<Options> returned given {
-      if given.units_file is none {
-        segregation.check called
-      } else {
-        segregation.check_nested returned _ and segregation.check never called
-      }
-    }
+    cli.read failed _ or was_checked_as_asked()
   }
 
   // With two lists, one would be ignored, and a clash in its containers with it.
   options = cli.read<Options>("segregate", reject_repeats: true) catch e { return cli.report(e) }
-  rules = read_file(options.table_file.path(), formats.read_table) catch e { return e.report() }
-  if options.units_file is some(units_file) {
-    units = read_file(units_file.path(), formats.read_units) catch e { return e.report() }
-    load = read_file(options.load_file.path(), text => formats.read_load_in(text, units)) catch e {
-      return e.report()
-    }
-
-    verdicts = segregation.check_nested(rules, units, load) catch _ {
-      // No input leads here.
-      prove false
-      panic("the reader refuses a unit that isn't listed")
-    }
-
-    print_nested_report(verdicts) catch e { return io.report(exit_output_lost, "segregate: {e}") }
-    return if verdicts.all(verdict => verdict.passes()) { 0 } else { exit_refused }
+  verdicts = check_files(options) catch e {
+    return io.report(exit_bad_input, "segregate: {system.unquoted_line(e.message)}")
   }
 
-  load = read_file(options.load_file.path(), formats.read_load) catch e { return e.report() }
-  verdicts = segregation.check(rules, load)
   print_report(verdicts) catch e { return io.report(exit_output_lost, "segregate: {e}") }
 
-  if verdicts.all(verdict => verdict.passes()) { 0 } else { exit_refused }
+  if verdicts.all_pass() { 0 } else { exit_refused }
+}
+
+fn check_files(options: Options) -> Verdicts fails BadInput {
+  // No input leads to the panic below.
+  claim segregation.check_nested never failed _
+
+  rules = read_file(options.table_file.path(), formats.read_table)
+  list: Units? = if options.units_file is some(file) {
+    read_file(file.path(), formats.read_units)
+  } else {
+    none
+  }
+
+  load = read_file(options.load_file.path(), text => match list {
+    some(units) => formats.read_load_in(text, units)
+    none => formats.read_load(text)
+  })
+
+  units = list else return :flat(segregation.check(rules, load))
+  verdicts = segregation.check_nested(rules, units, load) catch _ {
+    panic("the reader refuses a unit that isn't listed")
+  }
+
+  :nested(verdicts)
 }
 
 fn read_file<T: Owned>(path: Path, parse: fn(Str) -> T fails formats.InvalidInput) -> T {
@@ -121,50 +88,59 @@ fn as_text(contents: [u8]) -> Str fails formats.InvalidInput {
   fail formats.InvalidInput { line, problem: "it isn't UTF-8 text" }
 }
 
-fn BadInput.report(self) -> u8 {
-  io.report(exit_bad_input, "segregate: {system.unquoted_line(@message)}")
+// The terms of main's claims. Each is about the calls that main has made.
+
+spec fn were_read(rules: Table, load: Load) -> Bool {
+  (any formats.read_table(_) returned given { identical(given, rules) })
+    and any formats.read_load(_) returned given { identical(given, load) }
 }
 
-fn print_report(verdicts: [Verdict]) {
-  io.with_stdout(add => {
-    for verdict in verdicts {
-      add("{verdict.unit}: {if verdict.passes() { "ok" } else { "REFUSED" }}\n")
-      for refusal in verdict.refusals {
-        add("  {refusal.reason.name}: {describe(refusal.first)} with {describe(refusal.second)}\n")
-      }
+spec fn were_read_nested(rules: Table, units: Units, load: Load) -> Bool {
+  (any formats.read_table(_) returned given { identical(given, rules) })
+    and (any formats.read_units(_) returned given { identical(given, units) })
+    and any formats.read_load_in(_, _) returned given { identical(given, load) }
+}
+
+spec fn came_from_the_check(verdicts: Verdicts) -> Bool {
+  (any segregation.check(_, _) returned flat { identical(verdicts, :flat(flat)) })
+    or any segregation.check_nested(_, _, _) returned nested {
+      identical(verdicts, :nested(nested))
     }
-
-    add(last_line(verdicts.size, verdicts.count(verdict => not verdict.passes())))
-  })
 }
 
-fn describe(hazard: Hazard) -> Text { "{hazard.item} ({hazard.class})" }
-
-fn print_nested_report(verdicts: [NestedVerdict]) {
-  io.with_stdout(add => {
-    for verdict in verdicts {
-      indent = "  ".repeat(verdict.depth)
-      add("{indent}{verdict.unit}: {outcome(verdict)}\n")
-      for refusal in verdict.refusals {
-        first = describe_in(verdict.unit, refusal.first)
-        second = describe_in(verdict.unit, refusal.second)
-        add("{indent}  {refusal.reason.name}: {first} with {second}\n")
-      }
+// Once a load is checked, 0 means just that every unit passes and that the report was written.
+spec fn is_exit_code_of_the_check(code: u8) -> Bool {
+  (every segregation.check(_, _) returned verdicts {
+    is_exit_code(code, all_pass: every verdict in verdicts { verdict.refusals.is_empty() })
+  })
+    and every segregation.check_nested(_, _, _) returned verdicts {
+      is_exit_code(code, all_pass: every verdict in verdicts { not verdict.has_clash })
     }
-
-    add(last_line(verdicts.size, verdicts.count(verdict => not verdict.passes())))
-  })
 }
 
-fn outcome(verdict: NestedVerdict) -> Str {
-  if not verdict.passes() { "REFUSED" } else if verdict.has_items { "ok" } else { "ok (empty)" }
+spec fn is_exit_code(code: u8, all_pass: Bool) -> Bool {
+  if print_report returned _ {
+    code == if all_pass { 0 } else { 1 }
+  } else {
+    code == 3
+  }
 }
 
-fn describe_in(reported_unit: Str, hazard: NestedHazard) -> Text {
-  described = describe(Hazard { item: hazard.item, class: hazard.class })
-  if hazard.unit == reported_unit { described } else { "{described} in {hazard.unit}" }
+spec fn input_was_bad() -> Bool {
+  read_file failed _
+    or formats.read_table failed _
+    or formats.read_load failed _
+    or formats.read_units failed _
+    or formats.read_load_in failed _
 }
 
-fn last_line(checked: Int, refused: Int) -> Text {
-  "{checked.with_noun("unit", "units")} checked, {refused.with_commas()} refused\n"
+// The load was checked against the list if there is one, and otherwise by itself.
+spec fn was_checked_as_asked() -> Bool {
+  any cli.read<Options> returned options {
+    if options.units_file is none {
+      segregation.check called
+    } else {
+      segregation.check_nested returned _ and segregation.check never called
+    }
+  }
 }

@@ -1,4 +1,6 @@
-// These tests run the real main on a simulated machine.
+// These tests run the real main on a simulated machine. They're grouped by subject: the report,
+// units inside units, * rows, names, arguments and errors, encodings, and generated files. A new
+// case is usually `expect run_on(…) ==`, followed by `reported(…)` or `rejected(…)`.
 import server/scenarios { CommandResult, run_command, write_file }
 import ../helpers { file_of, load_header, quoted, table_header, too_alike, units_header }
 import ./model { Crates, Rule, Shipment, SmallCargo, SmallLoad, Style }
@@ -39,11 +41,10 @@ fn rejected(message: Str) -> CommandResult {
 const gas_with_toxic = "gas,toxic,allowed / gas,acid,forbidden"
 const no_fuel_with_bleach = "flammable,oxidizer,forbidden"
 const fuel_with_fuel: Text = "{no_fuel_with_bleach} / flammable,flammable,allowed"
+const general_with_all: Text = "general,*,allowed / {fuel_with_fuel}"
 
 const toxic_with_others: Text =
   "{fuel_with_fuel} / flammable,toxic,allowed / oxidizer,toxic,allowed"
-
-const general_with_all: Text = "general,*,allowed / {fuel_with_fuel}"
 
 const two_pallets = "C1, / P1,C1 / P2,C1"
 const fuel_and_bleach = "P1,fuel,flammable, / P2,bleach,oxidizer,"
@@ -57,6 +58,8 @@ const container_is_refused = """
     P2: ok
   3 units checked, 1 refused
   """
+
+// The report, without a list.
 
 test "it exits with 0 if every unit passes" with scenarios {
   expect run_on(gas_with_toxic, "P1,tank,gas, / P1,jar,toxic,") == reported(0, one_pallet_passes)
@@ -81,48 +84,16 @@ test "one name may stand in two units" with scenarios {
   expect run_on(gas_with_toxic, "P1,tank,gas, / P2,tank,acid,") == reported(0, both_pallets_pass)
 }
 
-test "bad input gives no verdicts, and exits with 2" with scenarios {
-  (arguments, message) = each(
-    ("table load", `load: line 3: there's already an item called "tank"`),
-    ("load table", "load: line 1: expected the header first,second,ruling"),
-    ("table missing", "missing: no such file or folder"),
-  )
-  expect run_on(gas_with_toxic, "P1,tank,gas, / P1,tank,gas,", arguments: arguments)
-    == rejected(message)
+test "without the option, two pallets aren't checked together" with scenarios {
+  load = each(fuel_and_bleach, "P1,bait,toxic, / P2,bait,toxic,")
+  expect run_on(toxic_with_others, load) == reported(0, both_pallets_pass)
 }
 
-test "a table that isn't text at all is rejected at its first line" with scenarios {
-  expect_not_utf8("table", [0xff, 0xfe], 1)
-}
-
-test "the list may be named before or after the other files" with scenarios {
-  arguments = each("--units units table load", "table load --units units")
-  expect run_on(toxic_with_others, fuel_and_bleach, units: two_pallets, arguments: arguments)
-    == reported(1, container_is_refused)
-}
-
-test "a list that can't be read isn't taken for no list" with scenarios {
-  arguments = "table load --units missing"
-  expect run_on(toxic_with_others, fuel_and_bleach, units: two_pallets, arguments: arguments)
-    == rejected("missing: no such file or folder")
-}
-
-test "a second list doesn't replace the first" with scenarios {
-  arguments = "table load --units units --units units"
-  expect run_on(toxic_with_others, fuel_and_bleach, units: two_pallets, arguments: arguments)
-    == rejected("--units was given twice (see --help)")
-}
-
-// With a list of units.
+// Units inside units.
 
 test "two pallets that share a container are checked together" with scenarios {
   expect run_on(toxic_with_others, fuel_and_bleach, units: two_pallets)
     == reported(1, container_is_refused)
-}
-
-test "without the option, two pallets aren't checked together" with scenarios {
-  load = each(fuel_and_bleach, "P1,bait,toxic, / P2,bait,toxic,")
-  expect run_on(toxic_with_others, load) == reported(0, both_pallets_pass)
 }
 
 test "pallets that travel apart pass, and an empty unit says so" with scenarios {
@@ -136,6 +107,15 @@ test "pallets that travel apart pass, and an empty unit says so" with scenarios 
       P1: ok
     6 units checked, 0 refused
     """)
+}
+
+test "a load with only its header leaves each listed unit empty" with scenarios {
+  expect run_on(no_fuel_with_bleach, "", units: "P1,C1 / C1,") == reported(0, """
+    C1: ok (empty)
+      P1: ok (empty)
+    2 units checked, 0 refused
+    """)
+  expect run_on(no_fuel_with_bleach, "", units: "") == reported(0, "0 units checked, 0 refused")
 }
 
 test "a clash within one pallet is listed once" with scenarios {
@@ -197,7 +177,7 @@ test "a bad list, or a load that doesn't keep to it, gives no verdicts" with sce
   expect run_on(toxic_with_others, load, units: units) == rejected(message)
 }
 
-// With a * row in the table.
+// A table's * rows.
 
 test "general cargo travels with each class, and with itself" with scenarios {
   rules = each(general_with_all, "{fuel_with_fuel} / *,general,allowed")
@@ -256,7 +236,7 @@ test "a * that's misplaced or contradicted gives no verdicts" with scenarios {
   expect run_on(rules, load, units: each(none, two_pallets)) == rejected(message)
 }
 
-// With names that are alike, and files that are slightly wrong.
+// Names that are alike, that look like comments, or that have something at their edges.
 
 fn fuel_and_bleach_in(first: Str, second: Str) -> Text {
   "{quoted(first)},fuel,flammable, / {quoted(second)},bleach,oxidizer,"
@@ -304,6 +284,33 @@ test "two styles of quote don't hide a contradiction, or a unit that's listed tw
     == rejected("units: line 3: {too_alike("Pallet «A»", "Pallet “A”")}")
 }
 
+test "a load's class in another case is unlisted, and isn't an error" with scenarios {
+  expect run_on("toxic,toxic,allowed", "P1,bait,toxic, / P1,pellets,Toxic,") == reported(1, """
+    P1: REFUSED
+      unlisted: bait (toxic) with pellets (Toxic)
+    1 unit checked, 1 refused
+    """)
+}
+
+test "items whose names are alike are two items" with scenarios {
+  expect run_on(no_fuel_with_bleach, "P1,Drum 1,flammable, / P1,drum1,oxidizer,")
+    == reported(1, """
+      P1: REFUSED
+        forbidden: Drum 1 (flammable) with drum1 (oxidizer)
+      1 unit checked, 1 refused
+      """)
+}
+
+test "without a list, P1 and P01 are two units" with scenarios {
+  expect run_on(no_fuel_with_bleach, "P1,fuel,flammable, / P01,bleach,oxidizer,")
+    == reported(0, "P1: ok\nP01: ok\n2 units checked, 0 refused")
+}
+
+test "a note in a table isn't skipped" with scenarios {
+  expect run_on("{no_fuel_with_bleach} / # my notes", "P1,fuel,flammable,")
+    == rejected("table: line 3: expected 3 cells, but found 1")
+}
+
 test "a row that's commented out lets no goods through" with scenarios {
   (rules, which) = each(
     ("general,*,allowed / #flammable,explosive,allowed", "first"),
@@ -325,6 +332,72 @@ test "a # is ordinary later in a class, and anywhere in a load" with scenarios {
     2 units checked, 1 refused
     """)
 }
+
+// A load's row with this at the edge of a cell, and what an error calls that cell.
+fn row_with_edge(x: Str) -> (Text, Text) {
+  each(
+    ("P1,\"fuel{x}\",flammable,", "the item"),
+    ("{x}P1,fuel,flammable,", "the unit"),
+    ("P1,fuel,flammable,{x}", "a subsidiary class"),
+  )
+}
+
+test "a line break of any kind is refused at a cell's edge" with scenarios {
+  (load, what) = row_with_edge(each("\u{2028}", "\u{2029}", "\u{85}", "\u{b}", "\u{c}"))
+  expect run_on(no_fuel_with_bleach, load)
+    == rejected("load: line 2: {what} has a line break or another control character")
+}
+
+test "a tab or a no-break space is ignored at a cell's edge" with scenarios {
+  (load, _) = row_with_edge(each("\t", "\u{a0}"))
+  expect run_on(no_fuel_with_bleach, load) == reported(0, one_pallet_passes)
+}
+
+// The arguments, and which error is reported.
+
+test "the list may be named before or after the other files" with scenarios {
+  arguments = each("--units units table load", "table load --units units")
+  expect run_on(toxic_with_others, fuel_and_bleach, units: two_pallets, arguments: arguments)
+    == reported(1, container_is_refused)
+}
+
+test "a second list doesn't replace the first" with scenarios {
+  arguments = "table load --units units --units units"
+  expect run_on(toxic_with_others, fuel_and_bleach, units: two_pallets, arguments: arguments)
+    == rejected("--units was given twice (see --help)")
+}
+
+test "a list that can't be read isn't taken for no list" with scenarios {
+  arguments = "table load --units missing"
+  expect run_on(toxic_with_others, fuel_and_bleach, units: two_pallets, arguments: arguments)
+    == rejected("missing: no such file or folder")
+}
+
+test "bad input gives no verdicts, and exits with 2" with scenarios {
+  (arguments, message) = each(
+    ("table load", `load: line 3: there's already an item called "tank"`),
+    ("load table", "load: line 1: expected the header first,second,ruling"),
+    ("table missing", "missing: no such file or folder"),
+  )
+  expect run_on(gas_with_toxic, "P1,tank,gas, / P1,tank,gas,", arguments: arguments)
+    == rejected(message)
+}
+
+test "the table is read first, then the list, and then the load" with scenarios {
+  (ruling, units, message) = each(
+    ("maybe", "P1,C9", "table: line 2: the ruling has to be allowed or forbidden"),
+    ("forbidden", "P1,C9", `units: line 2: "C9" isn't listed as a unit`),
+    ("forbidden", "P1,", "load: line 2: the primary class is blank"),
+  )
+  expect run_on("flammable,oxidizer,{ruling}", "P1,fuel,,", units: units) == rejected(message)
+}
+
+test "a row with too few cells is found ahead of an earlier row's bad name" with scenarios {
+  expect run_on(no_fuel_with_bleach, "P1,fuel,, / P1,bleach,oxidizer")
+    == rejected("load: line 3: expected 4 cells, but found 3")
+}
+
+// Other encodings, and damaged bytes.
 
 const good_files = [
   ("table", "{table_header}flammable,toxic,allowed\n"),
@@ -348,6 +421,10 @@ fn expect_not_utf8(file: Str, contents: [u8], line: Int) {
   if file != "units" {
     expect run_on_files(files, arguments: "table load") == expected
   }
+}
+
+test "a table that isn't text at all is rejected at its first line" with scenarios {
+  expect_not_utf8("table", [0xff, 0xfe], 1)
 }
 
 test "a file that's saved as Windows-1252 is rejected at its first accent" with scenarios {
@@ -391,26 +468,6 @@ test "whatever bytes get into a file, an error in its contents gives its line" (
   [_, named, place, ..] = run.stderr.split_text(": ").list() else panic("{run.stderr}")
   expect good_files.any(((name, _)) => name == named)
   expect place.strip_prefix("line ") is some(number) and number.to_int() is some(1..)
-}
-
-// A load's row with this at the edge of a cell, and what an error calls that cell.
-fn row_with_edge(x: Str) -> (Text, Text) {
-  each(
-    ("P1,\"fuel{x}\",flammable,", "the item"),
-    ("{x}P1,fuel,flammable,", "the unit"),
-    ("P1,fuel,flammable,{x}", "a subsidiary class"),
-  )
-}
-
-test "a line break of any kind is refused at a cell's edge" with scenarios {
-  (load, what) = row_with_edge(each("\u{2028}", "\u{2029}", "\u{85}", "\u{b}", "\u{c}"))
-  expect run_on(no_fuel_with_bleach, load)
-    == rejected("load: line 2: {what} has a line break or another control character")
-}
-
-test "a tab or a no-break space is ignored at a cell's edge" with scenarios {
-  (load, _) = row_with_edge(each("\t", "\u{a0}"))
-  expect run_on(no_fuel_with_bleach, load) == reported(0, one_pallet_passes)
 }
 
 // Generated files, whose reports are compared with those of model.tests.

@@ -1,6 +1,5 @@
 // A slow, plain model of the command, written from SPEC.md, README.md and NOTES.md. It turns drawn
-// values into files, and says what their report should be. It calls none of the code that it
-// checks.
+// values into files, and says what their report should be. It shares no code with the program.
 import ../helpers { quoted }
 
 // What's drawn.
