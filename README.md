@@ -161,7 +161,6 @@ units or classes.
   each class that's in any row, and no row has `*` for both.
 - The table has no ruling for a class that the file doesn't name, nor for `*` itself.
 - No class in a table's rows begins with `#`.
-- If the file has no `*` row, the table lists just the pairs in its rows.
 - The load has one item for each row and no others, each with its row's unit, name and classes. A unit's
   items keep the rows' order. If the load was read with a list, each of its units is listed.
 - The list has one unit for each row and no others, each inside the unit that its row names.

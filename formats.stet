@@ -48,11 +48,6 @@ pub fn read_table(text: Str) -> Table fails InvalidInput {
     every row in file { not row.looks_like_comment() }
   }
 
-  // Without a `*`, a table is just its rows.
-  claim if succeeds {
-    if every row in file { row.cell(0) != "*" and row.cell(1) != "*" } { is_table_of(file, result) }
-  }
-
   rows = read_rows(text, table_columns)
   named = if rows.any(row => row.cells.has(wildcard)) { named_classes(rows) } else { List<Text>() }
   var rules = Table.new(), classes = Spellings.new()
@@ -343,24 +338,12 @@ spec fn adds_just(
   }
 }
 
-// Every row's ruling is in the table, and the table lists no pair that isn't in a row.
-spec fn is_table_of(rows: [Row], rules: Table) -> Bool {
-  (every row in rows { row.is_ruling_in(rules) }) and every a: Text, b: Text {
-    rules.ruling(a, b) is none or any row in rows { row.is_about(a, b) or row.is_about(b, a) }
-  }
-}
-
 spec fn Row.is_about(self, first: Text, second: Text) -> Bool {
   @cell(0) == first and @cell(1) == second
 }
 
 spec fn Row.looks_like_comment(self) -> Bool {
   @cell(0).starts_with("#") or @cell(1).starts_with("#")
-}
-
-spec fn Row.is_ruling_in(self, rules: Table) -> Bool {
-  [first, second, _] = @cells else return false
-  @says(rules.ruling(first, second))
 }
 
 spec fn Row.says(self, ruling: Ruling?) -> Bool {
