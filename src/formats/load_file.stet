@@ -34,7 +34,7 @@ fn read_items(text: Str, is_listed: pure fn(Str) -> Bool) -> Load fails InvalidI
     invariant is_load_of(rows[..i], load)
     invariant every unit, _ in load.units { is_listed(unit) }
 
-    [unit, name, primary, others] = row.cells else panic("a row has a cell for each column")
+    [unit, name, primary, others] = row.cells_under(load_columns)
     row.check_name("the unit", unit)
     if not is_listed(unit) { fail row.invalid("{UnlistedUnit { unit }}") }
     units.add(unit) catch e { fail row.invalid("{e}") }

@@ -5,6 +5,13 @@ part of formats
 // A row that has one cell for each column, with no spaces around it.
 data Row { line: Int, cells: List<Text> }
 
+// Returns the cells as an array, so that a pattern can name them all.
+fn Row.cells_under<n>(self, columns: [Str; n]) -> [Str; n] {
+  proved require @cells.size == columns.size
+
+  arrays.filled_by(i => @cells[i][..])
+}
+
 fn Row.invalid(self, problem: Str) -> InvalidInput { InvalidInput { line: @line, problem } }
 
 // Returns the rows below the header, apart from blank ones. The header has to have just these

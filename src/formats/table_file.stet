@@ -35,7 +35,7 @@ pub fn read_table(text: Str) -> Table fails InvalidInput {
   for i, row in rows {
     invariant has_just_rulings_of(rows[..i], rows, rules)
 
-    [first, second, word] = row.cells else panic("a row has a cell for each column")
+    [first, second, word] = row.cells_under(table_columns)
     if first == wildcard and second == wildcard {
       fail row.invalid("only one of the two classes may be {wildcard}")
     }
@@ -56,13 +56,14 @@ pub fn read_table(text: Str) -> Table fails InvalidInput {
 
 // Returns each class in a table's rows once, in the order that they first appear.
 fn named_classes(rows: [Row]) -> List<Text> {
+  proved require every row in rows { row.cells.size == table_columns.size }
   claim every class: Text { result.has(class) == is_named_in(rows, class) }
 
   var named = Set<Text>()
   for i, row in rows {
     invariant every class: Text { named.has(class) == is_named_in(rows[..i], class) }
 
-    [first, second, _] = row.cells else panic("a row has a cell for each column")
+    [first, second, _] = row.cells_under(table_columns)
     if first != wildcard { named.add(first) }
     if second != wildcard { named.add(second) }
   }

@@ -16,7 +16,7 @@ pub fn read_units(text: Str) -> Units fails InvalidInput {
   for i, row in rows {
     invariant listed == rows[..i].map(done => done.as_unit())
 
-    [name, inside] = row.cells else panic("a row has a cell for each column")
+    [name, inside] = row.cells_under(units_columns)
     row.check_name("the unit", name)
     names.add(name) catch e { fail row.invalid("{e}") }
 
