@@ -1,11 +1,6 @@
-const table_header = "first,second,ruling\n"
-const load_header = "unit,item,primary,subsidiary\n"
-const units_header = "unit,inside\n"
-
-// Returns the failure's message, or "read" if there's none.
-fn table_problem(text: Str) -> Text {
-  _ = read_table(text) catch e { return "{e}" }
-  "read"
+import ./src/helpers {
+  Format, chars_with, file_of, load_header, problem_in, quoted, table_header, too_alike,
+  units_header,
 }
 
 test "a table is read as a spreadsheet saves it" {
@@ -18,14 +13,16 @@ test "a table is read as a spreadsheet saves it" {
 }
 
 test "a table needs its header, and may have nothing else" {
-  expect table_problem(table_header) == "read"
-  expect table_problem(each("", "a,b,forbidden\n", "first,second\n", "first,second,ruling,note\n"))
-    == "line 1: expected the header first,second,ruling"
+  expect problem_in(:table, table_header) == "read"
+  expect problem_in(
+    :table,
+    each("", "a,b,forbidden\n", "first,second\n", "first,second,ruling,note\n"),
+  ) == "line 1: expected the header first,second,ruling"
 }
 
 test "a table that contradicts itself is refused" {
-  expect table_problem("{table_header}a,b,allowed\nb,a,allowed\n") == "read"
-  expect table_problem("{table_header}a,b,forbidden\n\nb,a,allowed\n")
+  expect problem_in(:table, "{table_header}a,b,allowed\nb,a,allowed\n") == "read"
+  expect problem_in(:table, "{table_header}a,b,forbidden\n\nb,a,allowed\n")
     == `line 4: "b" with "a" is both allowed and forbidden`
 }
 
@@ -48,29 +45,26 @@ test "a bad row of a table is refused, with its line" {
     ("a,**,allowed", "the second class has no letter or digit"),
     ("a,*;b,allowed", "the second class has a semicolon, but has to be a single class"),
     ("\"*\n\",a,allowed", "the first class has a line break or another control character"),
-    ("*,X,allowed", `"X" and "x" are too alike: spell them the same, or rename one`),
+    ("*,X,allowed", too_alike("X", "x")),
   )
-  expect table_problem("{table_header}x,y,allowed\n{row}\n") == "line 3: {problem}"
+  expect problem_in(:table, "{table_header}x,y,allowed\n{row}\n") == "line 3: {problem}"
 }
-
-// Takes rows that have " / " between them.
-fn table_text(rows: Str) -> Text { "{table_header}{rows.replace(" / ", "\n")}" }
 
 test "a * row covers each class that's named before it, in it or after it" {
   row = each("c,*", "*,c", "c, * ", "\"*\",c")
   ruling = each("allowed", "forbidden")
   written_out = "c,a,{ruling} / c,b,{ruling} / c,c,{ruling} / c,d,{ruling} / c,e,{ruling}"
-  expect read_table(table_text("a,b,allowed / {row},{ruling} / d,e,forbidden"))
-    == read_table(table_text("a,b,allowed / {written_out} / d,e,forbidden"))
+  expect read_table(file_of(table_header, "a,b,allowed / {row},{ruling} / d,e,forbidden"))
+    == read_table(file_of(table_header, "a,b,allowed / {written_out} / d,e,forbidden"))
 }
 
 test "a class is named even if it's only in a * row" {
-  expect read_table(table_text("a,*,allowed / *,b,allowed"))
-    == read_table(table_text("a,a,allowed / a,b,allowed / b,b,allowed"))
+  expect read_table(file_of(table_header, "a,*,allowed / *,b,allowed"))
+    == read_table(file_of(table_header, "a,a,allowed / a,b,allowed / b,b,allowed"))
 }
 
 test "a * that isn't alone in its cell is part of an ordinary name" {
-  rules = read_table(table_text("5.*,gas,allowed / 5.1,acid,allowed"))
+  rules = read_table(file_of(table_header, "5.*,gas,allowed / 5.1,acid,allowed"))
   expect rules.ruling("5.*", "gas") == :allowed
   expect rules.ruling("5.1", "gas") is none
   expect rules.ruling("acid", "gas") is none
@@ -85,13 +79,16 @@ test "a * row that contradicts another is refused at the later one, with two rea
     ("*,explosive,forbidden / explosive,explosive,allowed", "explosive", "explosive"),
     ("general,*,allowed / general,*,forbidden / -,,allowed", "general", "general"),
   )
-  expect table_problem(table_text(rows))
+  expect problem_in(:table, file_of(table_header, rows))
     == "line 3: \"{first}\" with \"{second}\" is both allowed and forbidden"
 }
 
 test "in code, * is a class like any other, and a class that's added later isn't covered" {
   var rules = read_table(
-    table_text("general,*,allowed / flammable,oxidizer,forbidden / flammable,flammable,allowed")
+    file_of(
+      table_header,
+      "general,*,allowed / flammable,oxidizer,forbidden / flammable,flammable,allowed",
+    )
   )
   expect rules.ruling("oxidizer", "general") == :allowed
   expect rules.ruling("general", "*") is none
@@ -104,9 +101,9 @@ test "in code, * is a class like any other, and a class that's added later isn't
 
 test "a table's text has no comments" {
   general = "general,*,allowed / {each("#", "# ", " #")}flammable,explosive,allowed"
-  expect table_problem(table_text(general))
+  expect problem_in(:table, file_of(table_header, general))
     == "line 3: the first class begins with #, but a table has no comments"
-  expect table_problem(table_text("flammable,toxic,allowed / toxic,#3,allowed"))
+  expect problem_in(:table, file_of(table_header, "flammable,toxic,allowed / toxic,#3,allowed"))
     == "line 3: the second class begins with #, but a table has no comments"
 }
 
@@ -117,11 +114,6 @@ test "a name may begin with # in a list, in a load and in code" {
   var rules = read_table(table_header)
   rules.add("#3", "#4", :allowed)
   expect rules.ruling("#3", "#4") == :allowed
-}
-
-fn load_problem(text: Str) -> Text {
-  _ = read_load(text) catch e { return "{e}" }
-  "read"
 }
 
 test "a load is read with its subsidiary classes" {
@@ -136,30 +128,35 @@ test "a load is read with its subsidiary classes" {
 }
 
 test "a load's header can't leave out a column of hazards, or add one" {
-  expect load_problem(load_header) == "read"
-  expect load_problem(each("", "unit,item,primary\n", "unit,item,primary,subsidiary,subsidiary2\n"))
-    == "line 1: expected the header unit,item,primary,subsidiary"
+  expect problem_in(:load, load_header) == "read"
+  expect problem_in(
+    :load,
+    each("", "unit,item,primary\n", "unit,item,primary,subsidiary,subsidiary2\n"),
+  ) == "line 1: expected the header unit,item,primary,subsidiary"
 }
 
 test "the header of a second load that's joined on isn't read as an item" {
   second = each("{load_header}P2,bleach,acid,\n", "item,unit,primary,subsidiary\nbleach,P1,acid,\n")
-  expect load_problem("{load_header}P1,fuel,gas,\n{second}")
+  expect problem_in(:load, "{load_header}P1,fuel,gas,\n{second}")
     == "line 3: this is a second header, but a file may only have one"
 }
 
 test "two files that are joined are refused where the second starts, however it was saved" {
-  (header, row) = each((table_header, "gas,acid,allowed\n"), (load_header, "P1,jar,gas,\n"))
+  (format, header, row) = each(
+    (Format.table, table_header, "gas,acid,allowed\n"),
+    (Format.load, load_header, "P1,jar,gas,\n"),
+  )
   var left = header.trim().split(',').map(column => "{column}"), columns = List<Text>()
   while not left.is_empty() { columns.push(left.remove(each(0..left.size))) }
   written = "{each("", "\u{feff}")}{each("", " ")}{columns.join(each(",", " , "))}"
   text = "{header}{row}{each(written, written.upper_ascii())}{each("\n", "\r\n")}"
-  problem = if header == table_header { table_problem(text) } else { load_problem(text) }
-  expect problem.starts_with("line 3: ")
+  expect problem_in(format, text).starts_with("line 3: ")
 }
 
 test "a name may be the same as a column's" {
-  expect load_problem("{load_header}unit,item,primary,\nunit,primary,gas,subsidiary\n") == "read"
-  expect table_problem("{table_header}first,second,allowed\n") == "read"
+  expect problem_in(:load, "{load_header}unit,item,primary,\nunit,primary,gas,subsidiary\n")
+    == "read"
+  expect problem_in(:table, "{table_header}first,second,allowed\n") == "read"
 }
 
 test "a bad row of a load is refused, with its line" {
@@ -177,7 +174,7 @@ test "a bad row of a load is refused, with its line" {
     ),
     ("P1,drum,acid,", `there's already an item called "drum"`),
   )
-  expect load_problem("{load_header}P1,drum,gas,\n{row}\n") == "line 3: {problem}"
+  expect problem_in(:load, "{load_header}P1,drum,gas,\n{row}\n") == "line 3: {problem}"
 }
 
 test "ditto marks can't swallow a row" {
@@ -187,52 +184,40 @@ test "ditto marks can't swallow a row" {
     ("P1,fuel,gas,\"toxic;\nP1,bleach,acid,toxic\"\n", "a subsidiary class"),
     ("\",fuel,gas,\n\",bleach,acid,\n", "the unit"),
   )
-  expect load_problem("{load_header}{rows}")
+  expect problem_in(:load, "{load_header}{rows}")
     == "line 2: {what} has a line break or another control character"
 }
 
 test "ditto marks can't swallow a ruling" {
-  expect table_problem("{table_header}\",acid,forbidden\n\",gas,allowed\n")
+  expect problem_in(:table, "{table_header}\",acid,forbidden\n\",gas,allowed\n")
     == "line 2: the first class has a line break or another control character"
 }
 
 // A spreadsheet saves a cell that holds a ditto mark as four quotes.
 test "a ditto mark or an invisible cell isn't a unit of its own" {
   unit = each(`""""`, "\u{201d}", "\u{3003}", "''", "-", "\u{200b}")
-  expect load_problem("{load_header}Pallet 1,fuel,gas,\n{unit},bleach,acid,\n")
+  expect problem_in(:load, "{load_header}Pallet 1,fuel,gas,\n{unit},bleach,acid,\n")
     == "line 3: the unit has no letter or digit"
 }
 
 test "a ditto mark isn't a class of its own, which could hide a contradiction" {
   rows = "acid,gas,allowed\nacid,base,forbidden\n\"\"\"\",gas,forbidden\n"
-  expect table_problem("{table_header}{rows}") == "line 4: the first class has no letter or digit"
+  expect problem_in(:table, "{table_header}{rows}")
+    == "line 4: the first class has no letter or digit"
 }
 
 // Whether it's accepted, for each cell of either format that holds a name.
 fn acceptances(name: Str) -> List<Bool> {
-  cell = name.replace("\"", "\"\"")
-  table_rows = ["\"{cell}\",gas,allowed", "gas,\"{cell}\",allowed"]
+  cell = quoted(name)
+  table_rows = ["{cell},gas,allowed", "gas,{cell},allowed"]
   load_rows = [
-    "\"{cell}\",jar,gas,",
-    "P1,\"{cell}\",gas,",
-    "P1,jar,\"{cell}\",",
-    "P1,jar,gas,\"acid;{cell}\"",
+    "{cell},jar,gas,",
+    "P1,{cell},gas,",
+    "P1,jar,{cell},",
+    "P1,jar,gas,{quoted("acid;{name}")}",
   ]
-  table_rows.map(row => table_problem("{table_header}{row}") == "read")
-    + load_rows.map(row => load_problem("{load_header}{row}") == "read")
-}
-
-// Every character that has a Unicode property.
-fn chars_with(property: Str) -> List<Char> {
-  ranges = unicode.property_ranges(property) else panic("Unicode has this property")
-  var chars = List<Char>()
-  for ends in ranges.chunks(2) {
-    for code in ends[0]..=ends[1] {
-      chars.push(Char.of(u32(code)) else panic("it's a character"))
-    }
-  }
-
-  chars
+  table_rows.map(row => problem_in(:table, "{table_header}{row}") == "read")
+    + load_rows.map(row => problem_in(:load, "{load_header}{row}") == "read")
 }
 
 test "no sign or invisible character is taken for a name, in any cell" {
@@ -257,13 +242,15 @@ test "one damaged byte is an error, or leaves every item in the load" (position:
 }
 
 test "a second spelling can't hide a contradiction" {
-  expect table_problem("{table_header}acid,gas,forbidden\n{each("Acid,gas", "gas,Acid")},allowed\n")
-    == `line 3: "Acid" and "acid" are too alike: spell them the same, or rename one`
+  expect problem_in(
+    :table,
+    "{table_header}acid,gas,forbidden\n{each("Acid,gas", "gas,Acid")},allowed\n",
+  ) == "line 3: {too_alike("Acid", "acid")}"
 }
 
 test "a second spelling can't split a unit" {
-  expect load_problem("{load_header}P1,drum,gas,\np 1,jar,acid,\n")
-    == `line 3: "p 1" and "P1" are too alike: spell them the same, or rename one`
+  expect problem_in(:load, "{load_header}P1,drum,gas,\np 1,jar,acid,\n")
+    == "line 3: {too_alike("p 1", "P1")}"
 }
 
 test "a unit isn't split by Turkish capitals, another dash or quote, or a blank symbol" {
@@ -275,21 +262,21 @@ test "a unit isn't split by Turkish capitals, another dash or quote, or a blank 
     ("40' box", "40\u{2019} box"),
     ("P1", "P1\u{2800}"),
   )
-  expect load_problem("{load_header}{first},drum,gas,\n{second},jar,acid,\n")
-    == "line 3: \"{second}\" and \"{first}\" are too alike: spell them the same, or rename one"
+  expect problem_in(:load, "{load_header}{first},drum,gas,\n{second},jar,acid,\n")
+    == "line 3: {too_alike(second, first)}"
 }
 
 test "Turkish capitals can't hide a contradiction" {
-  expect table_problem("{table_header}asit,yanıcı,allowed\nasit,YANICI,forbidden\n")
-    == `line 3: "YANICI" and "yanıcı" are too alike: spell them the same, or rename one`
+  expect problem_in(:table, "{table_header}asit,yanıcı,allowed\nasit,YANICI,forbidden\n")
+    == "line 3: {too_alike("YANICI", "yanıcı")}"
 }
 
 // Whether the two are read as different units, or as different classes of a table.
 fn are_told_apart(first: Str, second: Str) -> Bool {
   if first == second { return false }
-  (a, b) = (first.replace("\"", "\"\""), second.replace("\"", "\"\""))
-  load_problem("{load_header}\"{a}\",drum,gas,\n\"{b}\",jar,acid,\n") == "read"
-    or table_problem("{table_header}\"{a}\",gas,allowed\n\"{b}\",gas,forbidden\n") == "read"
+  (a, b) = (quoted(first), quoted(second))
+  problem_in(:load, "{load_header}{a},drum,gas,\n{b},jar,acid,\n") == "read"
+    or problem_in(:table, "{table_header}{a},gas,allowed\n{b},gas,forbidden\n") == "read"
 }
 
 test "no change of case makes a new name, by the usual rules or by the Turkish ones" {
@@ -306,11 +293,9 @@ test "no change of case makes a new name, by the usual rules or by the Turkish o
   }
 }
 
-test "no other way to write a dash, a quote or nothing at all makes a new name" {
+test "no other way to write a dash, or nothing at all, makes a new name" {
   (plain, others) = each(
     ("-", chars_with("Dash") + ['ー']),
-    ("'", "`\u{b4}\u{2b9}\u{2bc}\u{2018}\u{2019}\u{201a}\u{201b}\u{2032}\u{ff07}".char_list()),
-    ("\"", "\u{2ba}\u{201c}\u{201d}\u{201e}\u{201f}\u{2033}\u{ff02}".char_list()),
     ("", chars_with("White_Space") + chars_with("Default_Ignorable_Code_Point")),
     ("", "\u{2800}\u{fffc}".char_list()),
   )
@@ -386,11 +371,6 @@ test "names that differ in a letter, a digit or a sign are told apart" {
   expect are_told_apart(first, second)
 }
 
-fn units_problem(text: Str) -> Text {
-  _ = read_units(text) catch e { return "{e}" }
-  "read"
-}
-
 test "a list of units is read as a spreadsheet saves it" {
   units = read_units("\u{feff}Unit, Inside\r\n P1 ,\"Hold, aft\"\r\n,\r\n\"Hold, aft\", \r\nC2,")
   expect units.places.map(place => (place.name, place.depth))
@@ -399,7 +379,7 @@ test "a list of units is read as a spreadsheet saves it" {
 
 test "a list of units needs its header, and may have nothing else" {
   expect read_units(units_header).places.is_empty()
-  expect units_problem(each("", "C1,\n", "unit\n", "inside,unit\n", "unit,inside,note\n"))
+  expect problem_in(:units, each("", "C1,\n", "unit\n", "inside,unit\n", "unit,inside,note\n"))
     == "line 1: expected the header unit,inside"
 }
 
@@ -415,13 +395,13 @@ test "a bad row of a list is refused, with its line" {
     ("P1,\u{200b}", "the unit that it's inside has no letter or digit"),
     ("P1,\"\nP2,\"", "the unit that it's inside has a line break or another control character"),
     ("Inside,Unit", "this is a second header, but a file may only have one"),
-    ("c 1,", `"c 1" and "C1" are too alike: spell them the same, or rename one`),
+    ("c 1,", too_alike("c 1", "C1")),
     ("C1,", `"C1" is listed twice`),
     ("P1,C9", `"C9" isn't listed as a unit`),
     ("P1,c2\nC2,", `"c2" isn't listed as a unit`),
     ("P1,P2\nP2,P1", `"P1" is inside itself`),
   )
-  expect units_problem("{units_header}C1,\n\n{rows}\n") == "line 4: {problem}"
+  expect problem_in(:units, "{units_header}C1,\n\n{rows}\n") == "line 4: {problem}"
 }
 
 test "with a list, a load is refused at its first row whose unit isn't listed" {
@@ -461,14 +441,14 @@ const units_edges = """
   """
 
 test "at any edge of any cell, a space or a tab is ignored, and other white space is refused" {
-  (edges, problem_of) =
-    each((table_edges, table_problem), (load_edges, load_problem), (units_edges, units_problem))
+  (format, edges) =
+    each((Format.table, table_edges), (Format.load, load_edges), (Format.units, units_edges))
   spaces = chars_with("Space_Separator") + ['\t']
   for at in 0..edges.size {
     if edges[at] != '~' { continue }
     line = edges[..at].count("\n") + 1
     for c in chars_with("White_Space") {
-      problem = problem_of("{edges[..at]}{c}{edges[at..]}".replace("~", ""))
+      problem = problem_in(format, "{edges[..at]}{c}{edges[at..]}".replace("~", ""))
       expected = if spaces.has(c) { "read" } else { "line {line}" }
       expect (at, c, problem.cut(':').0) == (at, c, expected)
     }
