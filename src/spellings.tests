@@ -80,7 +80,7 @@ test "no other way to write a dash, or nothing at all, makes a new name" {
 }
 
 // Unicode's quotation marks, the marks that are typed for them, and the other forms of those.
-fn quotes() -> List<Char> {
+fn quote_marks() -> List<Char> {
   chars_with("Quotation_Mark")
     + "`\u{b4}\u{2b9}\u{2ba}\u{2bb}\u{2bc}\u{384}\u{5f3}\u{5f4}\u{2032}".char_list()
     + "\u{374}\u{1fef}\u{1ffd}\u{2033}\u{2034}\u{2057}\u{ff40}".char_list()
@@ -88,7 +88,7 @@ fn quotes() -> List<Char> {
 
 test "any quote, or any two in a row, is like any other, wherever it stands and in any form" {
   (before, after) = each(("", "e1"), ("1e", "e1"), ("1e", ""), ("1e", "\u{323}1"))
-  all_quotes = quotes()
+  all_quotes = quote_marks()
   for a in all_quotes {
     name = "{before}{a}{after}"
     for b in all_quotes {
@@ -101,7 +101,7 @@ test "any quote, or any two in a row, is like any other, wherever it stands and 
 }
 
 test "no other sign is taken for a quote, and no quote is taken for nothing" {
-  all_quotes = quotes()
+  all_quotes = quote_marks()
   for c in chars_with(each("Punctuation", "Symbol", "Modifier_Letter")) {
     expect (c, are_told_apart("P'1", "P{c}1")) == (c, not all_quotes.has(c))
     if all_quotes.has(c) { expect (c, are_told_apart("P1", "P{c}1")) == (c, true) }
