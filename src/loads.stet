@@ -21,13 +21,14 @@ pub fn Item.hazards(self) -> List<Text> {
   classes
 }
 
-// Each class once, where it first appears.
-pub spec fn without_repeats(classes: [Text]) -> [Text] {
-  claim every class: Text { result.has(class) == classes.has(class) }
-  claim result.all_distinct(class => class)
+// Each name once, where it first appears. It gives the order of an item's classes, and of a load's
+// units.
+pub spec fn without_repeats(names: [Text]) -> [Text] {
+  claim every name: Text { result.has(name) == names.has(name) }
+  claim result.all_distinct(name => name)
 
-  last = classes.last() else return []
-  earlier = without_repeats(classes[..classes.size - 1])
+  last = names.last() else return []
+  earlier = without_repeats(names[..names.size - 1])
   if earlier.has(last) { earlier } else { earlier + [last] }
 }
 

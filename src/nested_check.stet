@@ -190,7 +190,7 @@ fn Refusal.between(self, first_unit: Str, second_unit: Str) -> NestedRefusal {
   }
 }
 
-// The ticket's words, for the claims above. They don't call the code that they judge.
+// The rules for nested units, for the claims above. They don't call the code that they judge.
 
 spec fn items_at(places: [Place], load: Load, at: Int) -> [Item] {
   load.units.get(name_at(places, at)) else []

@@ -204,7 +204,8 @@ fn first_in_a_loop(contents: [List<Size>]) -> Size {
   panic("only a loop leaves a unit without a place")
 }
 
-// The ticket's words, for the claims above and for those on the check. A position of -1 is no unit.
+// What it means for one unit to be inside another, for the claims above and for those on the check.
+// A position of -1 is no unit.
 
 // Each entry of the list has a place, inside the unit that it names, and there are no other places.
 pub spec fn are_places_of(listed: [Unit], places: [Place]) -> Bool {

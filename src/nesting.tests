@@ -50,7 +50,7 @@ test "units nest to any depth, and a loop may be as long" {
   expect Units.of(listed) fails BadUnitList { position: 1, unit: "1", problem: :inside_itself }
 }
 
-// A plain version, from the ticket's words.
+// A plain version of `Units.of`, written from the rules for a list in README.md and NOTES.md.
 
 fn plain_failure(listed: [Unit]) -> BadUnitList? {
   for position, unit in listed {

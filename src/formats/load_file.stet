@@ -29,7 +29,7 @@ fn read_items(text: Str, is_listed: pure fn(Str) -> Bool) -> Load fails InvalidI
   }
 
   rows = read_rows(text, load_columns)
-  var load = Load.new(), units = Spellings.new()
+  var load = Load.new(), spellings = Spellings.new()
   for i, row in rows {
     invariant is_load_of(rows[..i], load)
     invariant every unit, _ in load.units { is_listed(unit) }
@@ -37,7 +37,7 @@ fn read_items(text: Str, is_listed: pure fn(Str) -> Bool) -> Load fails InvalidI
     [unit, name, primary, others] = row.cells_under(load_columns)
     row.check_name("the unit", unit)
     if not is_listed(unit) { fail row.invalid("{UnlistedUnit { unit }}") }
-    units.add(unit) catch e { fail row.invalid("{e}") }
+    spellings.add(unit) catch e { fail row.invalid("{e}") }
     row.check_name("the item", name)
     row.check_class("the primary class", primary)
     subsidiary = split_classes(others)

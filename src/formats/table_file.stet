@@ -31,7 +31,7 @@ pub fn read_table(text: Str) -> Table fails InvalidInput {
 
   rows = read_rows(text, table_columns)
   named = if rows.any(row => row.cells.has(wildcard)) { named_classes(rows) } else { List<Text>() }
-  var rules = Table.new(), classes = Spellings.new()
+  var rules = Table.new(), spellings = Spellings.new()
   for i, row in rows {
     invariant has_just_rulings_of(rows[..i], rows, rules)
 
@@ -42,8 +42,8 @@ pub fn read_table(text: Str) -> Table fails InvalidInput {
 
     if first != wildcard { row.check_table_class("the first class", first) }
     if second != wildcard { row.check_table_class("the second class", second) }
-    classes.add(first) catch e { fail row.invalid("{e}") }
-    classes.add(second) catch e { fail row.invalid("{e}") }
+    spellings.add(first) catch e { fail row.invalid("{e}") }
+    spellings.add(second) catch e { fail row.invalid("{e}") }
     ruling = Ruling.from_name(word.lower_ascii())
       else fail row.invalid("the ruling has to be allowed or forbidden")
     firsts = if first == wildcard { named[..] } else { row.cells[0..1] }

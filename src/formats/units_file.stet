@@ -12,13 +12,13 @@ pub fn read_units(text: Str) -> Units fails InvalidInput {
   }
 
   rows = read_rows(text, units_columns)
-  var listed = List<Unit>(), names = Spellings.new()
+  var listed = List<Unit>(), spellings = Spellings.new()
   for i, row in rows {
     invariant listed == rows[..i].map(done => done.as_unit())
 
     [name, inside] = row.cells_under(units_columns)
     row.check_name("the unit", name)
-    names.add(name) catch e { fail row.invalid("{e}") }
+    spellings.add(name) catch e { fail row.invalid("{e}") }
 
     // A respelled `inside` isn't listed, so it's refused below, at its own row.
     if not inside.is_empty() { row.check_name("the unit that it's inside", inside) }
