@@ -1,10 +1,10 @@
 #!/bin/sh
-# Runs the built command, $PROGRAM, on the README's example and on large loads.
+# Runs the built command, $PROGRAM, on the README's examples and on large loads.
 set -eu
 
 work=$(mktemp -d)
 trap 'rm -r "$work"' EXIT
-cp examples/table.csv examples/load.csv examples/units.csv "$work"
+cp examples/*.csv "$work"
 cd "$work"
 
 # Runs the command, saves what it prints in the files out and err, and checks its exit code.
@@ -28,6 +28,18 @@ Pallet 2: REFUSED
 Pallet 3: REFUSED
   unlisted: pesticide (toxic) with herbicide (toxic)
 3 units checked, 2 refused
+END
+
+expect_exit 1 --units units.csv table.csv two_pallets.csv
+diff - out <<'END'
+Container A: REFUSED
+  forbidden: fuel (flammable) in Pallet 1 with bleach (oxidizer) in Pallet 2
+  Pallet 1: ok
+  Pallet 2: ok
+Container B: ok (empty)
+  Pallet 3: ok (empty)
+  Pallet 4: ok (empty)
+6 units checked, 1 refused
 END
 
 expect_exit 1 --units units.csv table.csv load.csv

@@ -1,0 +1,3 @@
+unit,item,primary,subsidiary
+Pallet 1,fuel,flammable,
+Pallet 2,bleach,oxidizer,
