@@ -6,7 +6,6 @@ pub module
 part src/formats/table_file, src/formats/load_file, src/formats/units_file
 part src/formats/rows, src/formats/names
 
-import arrays
 import csv
 import unicode
 import ./segregation { Item, Load, Ruling, Table, Unit, Units, UnlistedUnit }

@@ -8,8 +8,11 @@ data Row { line: Int, cells: List<Text> }
 // Returns the cells as an array, so that a pattern can name them all.
 fn Row.cells_under<n>(self, columns: [Str; n]) -> [Str; n] {
   proved require @cells.size == columns.size
+  claim every i in 0..n { result[i] == @cells[i] }
 
-  arrays.filled_by(i => @cells[i][..])
+  var cells: [Str; n] = [""; n]
+  for i in 0..n { cells[i] = @cells[i] }
+  cells
 }
 
 fn Row.invalid(self, problem: Str) -> InvalidInput { InvalidInput { line: @line, problem } }
