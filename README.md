@@ -173,12 +173,12 @@ row says otherwise, each item has one class that's drawn at random from 18, and 
 
 | Load | Seconds | Memory |
 |-|-|-|
-| A million items on pallets of 20, without a list | 1 to 2 | 500 MB |
+| A million items on pallets of 20, without a list | about 2 | 500 MB |
 | The same, with a list that puts the pallets in containers of 400 items | 9 to 12 | 500 MB |
 | The same containers, when a third of the items have a subsidiary class | 12 to 19 | 600 MB |
 | 10,000 items in one unit | 2 to 3 | 100 MB |
 | The same 10,000 with an empty table, so that they all clash, and the report is thrown away | 10 to 11 | 8.5 GB |
-| No items, and a table of 3,000 classes that each have a `*` row | 4 to 5 | 900 MB |
+| No items, and a table of 3,000 classes that each have a `*` row | about 5 | 900 MB |
 
 The time for a unit grows with the square of all the items inside it, at any depth. Refusals are held in
 memory, at about 170 bytes each without a list, and 250 with one. A `*` row is stored as a pair for each class.
